@@ -1,0 +1,73 @@
+// What is stone just now, and when it wakes.
+
+// The game moves in ticks of a fixed length, so that it plays the same on every screen.
+pub const ticks_a_second = 200
+
+pub const max_stones = 3
+pub const stone_ticks = 6 * ticks_a_second
+
+// Whatever can be turned to stone. A thing is known by its position in its garden's list.
+pub type Subject = basilisk | thing(Int)
+
+pub data Stone { subject: Subject, wakes_at: Int }
+
+// The queue has the oldest stone first.
+pub type Stones { pub readonly queue: List<Stone>, pub readonly now: Int }
+  claim @queue.size <= 3
+  // Nothing is stone twice over, and no stone is due to wake before an older one.
+  claim every later in 0..@queue.size {
+    every earlier in 0..later {
+      @queue[earlier].subject != @queue[later].subject
+        and @queue[earlier].wakes_at <= @queue[later].wakes_at
+    }
+  }
+  // Nothing is left as stone for more than six seconds, at 200 ticks a second.
+  claim every stone in @queue { @now < stone.wakes_at <= @now + 1200 }
+
+pub fn Stones.new() -> Stones { Stones { queue: [], now: 0 } }
+
+pub fn Stones.has(self, subject: Subject) -> Bool { @queue.any(stone => stone.subject == subject) }
+
+// How much of its time as stone the subject has left, from 1 down to 0, or none if it's awake.
+pub fn Stones.share_left(self, subject: Subject) -> F64? {
+  found = try @queue.first_where(stone => stone.subject == subject)
+  F64(found.wakes_at - @now) / F64(stone_ticks)
+}
+
+// Turns the subject to stone, and wakes the oldest stone if there's no room for another.
+pub fn Stones.petrify(edit self, subject: Subject) {
+  spec before = old @queue
+  claim @has(subject) and @now == old @now
+  claim if old @has(subject) {
+    @queue == before
+  } else {
+    @queue[..@queue.size - 1] == (if before.size == 3 { before[1..] } else { before })
+      and @queue[@queue.size - 1].wakes_at == @now + 1200
+  }
+
+  claim every other: Subject {
+    if @has(other) { other == subject or old @has(other) }
+  }
+
+  if @has(subject) { return }
+  if @queue.size == max_stones { _ = @queue.remove(0) }
+  @queue.push(Stone { subject, wakes_at: @now + stone_ticks })
+}
+
+// Lets one tick pass, and wakes the stones whose time is up.
+pub fn Stones.tick(edit self) {
+  spec before = old @queue
+  claim @now == old @now + 1
+  claim @queue.size <= before.size and @queue == before[before.size - @queue.size..]
+  claim every subject: Subject {
+    if @has(subject) { old @has(subject) }
+  }
+
+  // A stone never gives way under him before its time.
+  claim every i in 0..before.size - @queue.size { before[i].wakes_at == @now }
+
+  @now += 1
+  now = @now
+  due = @queue.find_where(stone => stone.wakes_at > now) else @queue.size
+  @queue.remove_range(0, due)
+}
