@@ -1,0 +1,96 @@
+// The plan of one garden, which never changes while it's played.
+import ./basilisk { Basilisk }
+import ./gaze { Gaze, Obstacle }
+import ./geometry { Point, Rect, Shape, point, rect }
+import ./stones { Stones }
+import ./terrain { Terrain, garden_height }
+import ./things { Thing }
+
+pub type Material = turf | hedge | masonry
+pub data Wall { bounds: Rect, material: Material }
+
+pub type Mirror =
+  | pond(left: F64, right: F64, level: F64)
+  | urn(center: Point, radius: F64)
+  | glass(from: Point, to: Point)
+
+fn Mirror.shape(self) -> Shape {
+  match self {
+    :pond(left, right, level) => :pane(point(left, level), point(right, level))
+    :urn(center, radius) => :disc(center, radius)
+    :glass(from, to) => :pane(from, to)
+  }
+}
+
+// `start` and `gate` are spots on the ground.
+pub data Garden {
+  name: Text,
+  hint: Text,
+  start: Point,
+  gate: Point,
+  flower: Point,
+  walls: List<Wall>,
+  brambles: List<Rect> = [],
+  mirrors: List<Mirror> = [],
+  things: List<Thing>,
+}
+
+// Everything that a gaze can meet, when the things are at these ages.
+fn Garden.scene(self, ages: [Int], him: Basilisk) -> List<Obstacle> {
+  var scene = him.shapes().map(shape => Obstacle { shape, role: :subject(:basilisk) })
+  for wall in @walls {
+    scene.push(Obstacle { shape: :block(wall.bounds), role: :scenery })
+  }
+
+  for patch in @brambles {
+    scene.push(Obstacle { shape: :block(patch), role: :scenery })
+  }
+
+  for id, mirror in @mirrors {
+    scene.push(Obstacle { shape: mirror.shape(), role: :mirror(id) })
+  }
+
+  for id, thing in @things {
+    scene.push(Obstacle { shape: :block(thing.bounds(ages[id])), role: :subject(:thing(id)) })
+  }
+
+  scene
+}
+
+pub fn Garden.gaze_of(self, him: Basilisk, ages: [Int]) -> Gaze {
+  gaze.follow(him.sight(), @scene(ages, him))
+}
+
+pub fn Garden.terrain(self, ages: [Int], stones: Stones) -> Terrain {
+  var ledges = List<Rect>()
+  for id, thing in @things {
+    if stones.has(:thing(id)) { ledges.push(thing.bounds(ages[id])) }
+  }
+
+  Terrain { walls: @walls.map(wall => wall.bounds), ledges }
+}
+
+// A gnome holds the gate shut against latecomers for as long as he's awake.
+pub fn Garden.is_gate_open(self, stones: Stones) -> Bool {
+  for id, thing in @things {
+    if thing.kind == :gnome and not stones.has(:thing(id)) { return false }
+  }
+
+  true
+}
+
+pub fn Garden.gateway(self) -> Rect {
+  rect(@gate.x - 14.0, @gate.y - 100.0, @gate.x + 60.0, @gate.y)
+}
+
+pub type Mishap = soaked | prickled
+
+// What has gone wrong for a basilisk whose underside is here, if anything.
+pub fn Garden.mishap_at(self, spot: Point) -> Mishap? {
+  if @brambles.any(patch => patch.has(spot)) { return :prickled }
+  is_under_water = @mirrors.any(mirror => {
+    mirror is :pond(left, right, level) and left < spot.x < right and spot.y > level + 12.0
+  })
+
+  if is_under_water or spot.y > garden_height { :soaked } else { none }
+}

@@ -1,0 +1,77 @@
+// One garden as it's being played.
+import ./basilisk { Basilisk, Wish }
+import ./garden { Garden, Mishap }
+import ./gaze { Gaze }
+import ./geometry { Point, Rect }
+import ./stones { Stones, Subject }
+import ./things { Pose }
+
+pub data World {
+  garden: Garden,
+  him: Basilisk,
+  // How many ticks each of the garden's things has been awake for.
+  ages: List<Int>,
+  stones: Stones = Stones(),
+}
+
+pub fn World.new(garden: Garden) -> World {
+  World { garden, him: Basilisk(garden.start), ages: List.filled(garden.things.size, 0) }
+}
+
+// Where he's looking. It's the same with his shades up, when it does no harm.
+pub fn World.gaze(self) -> Gaze { @garden.gaze_of(@him, @ages) }
+
+pub fn World.pose(self, id: Int) -> Pose { @garden.things[id].pose(@ages[id]) }
+pub fn World.mishap(self) -> Mishap? { @garden.mishap_at(@him.position) }
+pub fn World.is_gate_open(self) -> Bool { @garden.is_gate_open(@stones) }
+
+pub fn World.is_through_gate(self) -> Bool {
+  @is_gate_open() and not @stones.has(:basilisk) and @garden.gateway().overlaps(@him.bounds())
+}
+
+pub fn World.is_at_flower(self) -> Bool {
+  Rect.around(@garden.flower, 40, 48).overlaps(@him.bounds())
+}
+
+pub fn World.bounds_of(self, subject: Subject) -> Rect {
+  match subject {
+    :basilisk => @him.bounds()
+    :thing(id) => @garden.things[id].bounds(@ages[id])
+  }
+}
+
+// Lets one tick pass.
+pub fn World.step(edit self, wish: Wish) {
+  claim identical(@garden, old @garden) and @ages.size == old @ages.size
+
+  // A stone thing keeps its place in its motion, and any other goes on by exactly one tick.
+  claim every id in 0..@ages.size {
+    @ages[id] == (old @ages)[id] + (if (old @stones).has(:thing(id)) { 0 } else { 1 })
+  }
+
+  // While he's stone, he keeps his place and his speed, whatever the player presses.
+  claim if (old @stones).has(:basilisk) { identical(@him, old @him) }
+
+  // Nothing turns to stone but what the gaze ends on, and then only if his shades are down.
+  claim every subject: Subject {
+    if @stones.has(subject) and not (old @stones).has(subject) {
+      wish.lowers_shades and @gaze().target == subject
+    }
+  }
+
+  claim if wish.lowers_shades and not (old @stones).has(:basilisk) {
+    if @gaze().target is some(subject) { @stones.has(subject) }
+  }
+
+  is_awake = not @stones.has(:basilisk)
+  @ages = aged(@ages, @stones)
+  if is_awake { @him.step(wish, @garden.terrain(@ages, @stones)) }
+  @stones.tick()
+  if is_awake and wish.lowers_shades and @gaze().target is some(subject) {
+    @stones.petrify(subject)
+  }
+}
+
+fn aged(ages: [Int], stones: Stones) -> List<Int> {
+  List.filled_by(ages.size, id => if stones.has(:thing(id)) { ages[id] } else { ages[id] + 1 })
+}

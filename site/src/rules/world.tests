@@ -1,0 +1,93 @@
+import ./garden { Wall }
+import ./geometry { point, rect }
+import ./things { Thing }
+
+// He starts on a lawn with an urn behind him. Ahead of him are a pond and then some brambles.
+fn world_with(things: [Thing]) -> World {
+  World(Garden {
+    name: "",
+    hint: "",
+    start: point(300, 600),
+    gate: point(360, 600),
+    flower: point(300, 440),
+    walls: [Wall { bounds: rect(0, 600, 400, 720), material: :turf }],
+    brambles: [rect(900, 640, 1280, 720)],
+    mirrors: [:pond(400, 900, 640), :urn(point(100, 450), 40)],
+    things,
+  })
+}
+
+fn leaf_at(x: F64) -> Thing {
+  Thing { kind: :leaf, motion: :drift(point(x, 0), point(x, 700), 0), period: 7, phase: 0.5 }
+}
+
+fn run(edit world: World, ticks: Int, wish: Wish = Wish {}) {
+  for _ in 0..ticks { world.step(wish) }
+}
+
+fn glance_at(edit world: World, id: Int) {
+  world.step(Wish { aim: world.pose(id).bounds.center(), lowers_shades: true })
+}
+
+test "a leaping koi hangs in the air for six seconds, and then finishes the same leap" {
+  koi = Thing { kind: :koi, motion: :toss(point(500, 700), point(700, 700), 300), period: 2 }
+  var world = world_with([koi])
+  run(edit world, 99)
+  var undisturbed = copy world
+  glance_at(edit world, 0)
+  run(edit undisturbed, 1)
+  run(edit world, 1200)
+  expect world.pose(0).bounds.center() == point(550, 475)
+  for _ in 0..300 {
+    expect world.pose(0) == undisturbed.pose(0)
+    run(edit world, 1)
+    run(edit undisturbed, 1)
+  }
+}
+
+test "he stands on a stone leaf until it wakes, and then gets wet" {
+  var world = world_with([leaf_at(460)])
+  run(edit world, 540)
+  glance_at(edit world, 0)
+  run(edit world, 120, wish: Wish { stride: :right })
+  run(edit world, 1080)
+  expect world.him.is_standing() and world.him.position.x > 440.0 and world.mishap() is none
+  run(edit world, 60)
+  expect world.mishap() == Mishap.soaked
+}
+
+test "his own reflection stops him in mid-spring, and he finishes the spring when he wakes" {
+  var world = world_with([])
+  run(edit world, 20, wish: Wish { springs: true })
+  world.step(Wish { aim: point(100, 450), lowers_shades: true })
+  expect world.stones.has(:basilisk)
+  caught = world.him
+  run(edit world, 1200, wish: Wish { stride: :left, springs: true })
+  expect world.him == caught and not world.stones.has(:basilisk)
+  run(edit world, 57)
+  expect world.him.position.y.is_near(470, 1) and world.is_at_flower()
+}
+
+test "the gate is open only while every gnome is stone" {
+  gnomes = [600.0, 200.0].map(x => {
+    Thing { kind: :gnome, motion: :pace(point(x, 200), point(x, 200)), period: 1 }
+  })
+
+  var world = world_with(gnomes)
+  run(edit world, 40, wish: Wish { stride: :right })
+  glance_at(edit world, 0)
+  expect not world.is_through_gate()
+  glance_at(edit world, 1)
+  expect world.is_through_gate()
+  run(edit world, 1199)
+  expect not world.is_gate_open()
+}
+
+test "brambles prickle him, and hide what has fallen into them" {
+  var world = world_with([leaf_at(1000)])
+  expect world.garden.mishap_at(point(1000, 645)) == Mishap.prickled
+  run(edit world, 660)
+  world.him.position = point(1000, 400)
+  glance_at(edit world, 0)
+  expect world.stones.queue.is_empty()
+}
