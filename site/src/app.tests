@@ -6,3 +6,9 @@ test "the first garden has a blue sky" {
   sky = open_tab("/").color_at(css("#garden"), 1100, 20)
   expect sky.b > sky.g > sky.r
 }
+
+test "the first garden has a pond between two banks of earth" {
+  tab = open_tab("/")
+  colors = [300.0, 640.0, 1000.0].map(x => tab.color_at(css("#garden"), x, 660))
+  expect colors.map(color => color.b > color.r) == [false, true, false]
+}

@@ -1,11 +1,12 @@
 // The canvas on which the gardens are played.
 import browser
-import ./art/backdrop
-import ./art/brush { Brush }
+import ./art/scene
+import ./rules/gardens
+import ./rules/world { World }
 
 fn paint(canvas: HTMLCanvasElement) {
-  pen = canvas.get_context("2d") else return
-  backdrop.draw(Brush { pen }, :afternoon)
+  garden = gardens.all[0]
+  scene.draw(scene.fit(canvas, 1280), scene.Layers(garden, :afternoon, 1280), World(garden), 0)
 }
 
 pub view Stage() {

@@ -1,8 +1,8 @@
 // The sky and the far-off parkland. The day wears on from one garden to the next, and the house
 // where the party is gets nearer.
-import ../rules/geometry { Point, point, rect }
+import ../rules/geometry { point, rect }
 import ../rules/terrain { garden_height, garden_width }
-import ./brush { Brush, Color, box, gold, mix, oval, white }
+import ./brush { Brush, Color, gold, mix, white }
 import ./dice { Dice, spaced }
 
 // There's an hour for each garden. `dark` is how far night has fallen.
