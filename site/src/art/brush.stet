@@ -52,7 +52,7 @@ pub fn Brush.line(self, path: Str, color: Color, width: F64) {
   @pen.stroke(Path2D(path))
 }
 
-// Fills a path and outlines it. Only what a gaze can meet has an outline, apart from the gate.
+// Fills a path and outlines it.
 pub fn Brush.shape(self, path: Str, color: Color) {
   @fill(path, color)
   @set_line(css(ink), 2)
@@ -99,6 +99,14 @@ pub fn Brush.glow(self, center: Point, radius: F64, color: Color, alpha: F64) {
   gradient.add_color_stop(1, css(color, alpha: 0))
   @pen.fill_style = gradient
   @pen.fill_rect(center.x - radius, center.y - radius, radius * 2.0, radius * 2.0)
+}
+
+// Centers the text on a spot of its baseline. The style is as in CSS, such as "bold 16px".
+pub fn Brush.write(self, text: Str, spot: Point, style: Str, color: Color) {
+  @pen.fill_style = @paint(color)
+  @pen.font = "{style} Georgia, serif"
+  @pen.text_align = :center
+  @pen.fill_text(text, spot.x, spot.y)
 }
 
 // Draws with the origin moved. A drawing that's flipped faces left, and turns the other way too.

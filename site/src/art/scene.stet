@@ -5,6 +5,9 @@ import ../rules/terrain { garden_height, garden_width }
 import ../rules/world { World }
 import ./backdrop { Hour }
 import ./brush { Brush }
+import ./figures
+import ./gate
+import ./hero
 import ./mirrors
 import ./scenery
 
@@ -39,6 +42,15 @@ pub fn Layers.new(garden: Garden, hour: Hour, pixels: Int) -> Layers {
 
 pub fn draw(brush: Brush, layers: Layers, world: World, seconds: F64) {
   brush.pen.draw_image(layers.behind, 0, 0, garden_width, garden_height)
+  gate.draw_ropes(brush, world)
+  for id in 0..world.ages.size {
+    pose = world.pose(id)
+    brush.at(pose.bounds.center(), () => figures.draw(brush, pose))
+  }
+
   mirrors.draw(brush, world.garden, layers.hour, seconds)
   brush.pen.draw_image(layers.in_front, 0, 0, garden_width, garden_height)
+  brush.at(world.garden.gate, () => gate.draw(brush, if world.is_gate_open() { 1.0 } else { 0.0 }))
+  brush.at(world.garden.flower, () => gate.draw_flower(brush, gate.petals[Int(layers.hour)]))
+  hero.draw(brush, world.him, 0)
 }
