@@ -1,0 +1,82 @@
+import ./geometry { point }
+
+fn run(edit journey: Journey, ticks: Int, wish: Wish = Wish {}) -> List<Event> {
+  var events = List<Event>()
+  for _ in 0..ticks { events.append(journey.step(wish)) }
+  events
+}
+
+fn glance_at(edit journey: Journey, id: Int) -> List<Event> {
+  journey.step(Wish { aim: journey.world.pose(id).bounds.center(), lowers_shades: true })
+}
+
+test "a thing that's petrified twice is one sculpture, in its latest pose" {
+  var journey = Journey(Progress {})
+  expect glance_at(edit journey, 1) == [:petrified(:thing(1))]
+  expect glance_at(edit journey, 1) == []
+  expect run(edit journey, 1250) == [:woke(:thing(1))]
+  expect glance_at(edit journey, 1) == [:petrified(:thing(1))]
+  expect journey.progress.poses() == [journey.world.pose(1)]
+
+  journey.take_detour()
+  _ = run(edit journey, daze_ticks)
+  for id in [0, 3] { _ = glance_at(edit journey, id) }
+  expect journey.progress.catalog() == ["1 leaf", "2 butterflies"]
+}
+
+test "a soaking puts him back at the start, where he waits a moment" {
+  var journey = Journey(Progress {})
+  while journey.progress.tumbles == 0 { _ = journey.step(Wish { stride: :right }) }
+  expect run(edit journey, 100, wish: Wish { stride: :right, springs: true }) == []
+  expect journey.world.him.position == point(190, 590)
+  expect run(edit journey, 20, wish: Wish { springs: true }) == [:sprang]
+}
+
+test "a flower is picked once, and is kept if the garden is started again" {
+  var journey = Journey(Progress {})
+  journey.world.him = Basilisk(point(640, 300))
+  expect run(edit journey, 5) == [:picked_flower]
+  journey.restart_garden()
+  journey.world.him = Basilisk(point(640, 300))
+  expect run(edit journey, 5) == [] and journey.progress.flowers == [0]
+}
+
+test "an open gate leads to the next garden" {
+  var journey = Journey(Progress {})
+  journey.world.him = Basilisk(point(1100, 590))
+  expect run(edit journey, 100, wish: Wish { stride: :right }) == [:left_garden]
+  expect journey.world.garden.name == "The Butterfly Terrace"
+}
+
+test "each detour costs a minute, and the clock stops when he arrives" {
+  var journey = Journey(Progress {})
+  for _ in 0..9 { journey.take_detour() }
+  _ = run(edit journey, 500)
+  expect journey.has_arrived and journey.progress.ticks == 8 * 60 * 200
+}
+
+type Degrees = Int where 0 <= it < 360
+
+test "however he's played, stones wake in the order in which they were made" (
+  garden: progress.GardenNumber,
+  moves: List<(basilisk.Stride, Bool, Degrees)>,
+) {
+  var journey = Journey(Progress { garden }), stone = List<Subject>()
+  for (stride, springs, degrees) in moves {
+    for tick in 0..180 {
+      look = geometry.heading(F64(degrees + tick).to_radians())
+      aim = journey.world.him.eye() + look * 300.0
+      for event in journey.step(Wish { stride, springs, aim, lowers_shades: true }) {
+        if event == :left_garden { stone.clear() }
+        if event is :woke(subject) { expect stone.remove(0) == subject }
+        if event is :petrified(subject) {
+          // A stone that's stared at as its time runs out is made again before it can move.
+          if stone.first() == subject { _ = stone.remove(0) }
+          stone.push(subject)
+        }
+      }
+
+      expect stone.size <= 3
+    }
+  }
+}
