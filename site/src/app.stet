@@ -1,5 +1,8 @@
+import ./controls
 import ./stage { Stage }
 
 view Page() {
-  <main><Stage/></main>
+  <main on.keydown={controls.press_key(event)} on.keyup={controls.release(event.code)}>
+    <Stage/>
+  </main>
 }

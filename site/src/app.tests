@@ -1,19 +1,57 @@
-import test_tabs { css, open_tab }
+import test_tabs { wait }
+import ./player { aim_at, color_at, glance_at, hold_for, is_gray, is_he_at, start_playing }
 
 with test_tabs
 
 test "the first garden has a blue sky" {
-  sky = open_tab("/").color_at(css("#garden"), 1100, 20)
+  sky = color_at(start_playing(), 1100, 20)
   expect sky.b > sky.g > sky.r
 }
 
 test "the first garden has a pond between two banks of earth" {
-  tab = open_tab("/")
-  colors = [300.0, 640.0, 1000.0].map(x => tab.color_at(css("#garden"), x, 660))
+  tab = start_playing()
+  colors = [300.0, 640.0, 1000.0].map(x => color_at(tab, x, 660))
   expect colors.map(color => color.b > color.r) == [false, true, false]
 }
 
-test "the basilisk waits on the first bank, in his red bow tie" {
-  tie = open_tab("/").color_at(css("#garden"), 202, 555)
-  expect (tie.r, tie.g, tie.b) == (0xe8, 0x41, 0x3c)
+test "the basilisk waits on the first bank, and runs by either set of keys" {
+  tab = start_playing()
+  expect is_he_at(tab, 190, 590)
+  hold_for(tab, "d", 500ms)
+  wait(200ms)
+  expect is_he_at(tab, 320, 590) and not is_he_at(tab, 190, 590)
+  hold_for(tab, "left", 500ms)
+  wait(200ms)
+  expect is_he_at(tab, 190, 590)
+}
+
+test "a tap of Space between two frames still makes him spring" {
+  tab = start_playing()
+  tab.press("space")
+  wait(400ms)
+  expect is_he_at(tab, 190, 461)
+}
+
+test "a click turns the snail gray, and pointing at it doesn't" {
+  tab = start_playing()
+  wait(1s)
+  aim_at(tab, 960, 573)
+  wait(200ms)
+  expect not is_gray(color_at(tab, 960, 573))
+  glance_at(tab, 960, 573)
+  expect is_gray(color_at(tab, 960, 573))
+}
+
+test "the gaze is drawn bouncing off the pond for as long as the button is held" {
+  tab = start_playing()
+
+  // It drops 98 on its way to the water, so it has risen 49 when it has gone half as far again.
+  aim_at(tab, 640, 630)
+  wait(600ms)
+  tab.pointer_down()
+  wait(300ms)
+  expect color_at(tab, 865, 581).r == 255
+  tab.pointer_up()
+  wait(100ms)
+  expect color_at(tab, 865, 581).r < 255
 }

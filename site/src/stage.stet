@@ -1,21 +1,41 @@
-// The canvas on which the gardens are played.
+// The canvas on which the gardens are played, and the loop that draws it.
 import browser
+import ./art/backdrop { Hour }
 import ./art/scene
-import ./rules/gardens
-import ./rules/world { World }
+import ./controls
+import ./game
 
-fn paint(canvas: HTMLCanvasElement) {
-  garden = gardens.all[0]
-  scene.draw(scene.fit(canvas, 1280), scene.Layers(garden, :afternoon, 1280), World(garden), 0)
+// The width that gives one of the canvas's pixels to each of the screen's, within reason.
+fn pixels_for(canvas: HTMLCanvasElement) -> Int {
+  (F64(canvas.client_width) * window.device_pixel_ratio).to_int_clamped(320, 2560)
+}
+
+fn animate(canvas: HTMLCanvasElement) {
+  var last_frame = await Window.next_frame()
+  loop {
+    (number, pixels) = (game.walk.progress.garden, pixels_for(canvas))
+    brush = scene.fit(canvas, pixels)
+    layers = scene.Layers(game.walk.world.garden, Hour.all[number], pixels)
+    while number == game.walk.progress.garden and pixels == pixels_for(canvas) {
+      scene.draw(brush, layers, game.walk, last_frame / 1000.0)
+      now = await Window.next_frame()
+
+      // A hidden tab gets no frames, so a long gap counts as a short one.
+      game.advance(min(now - last_frame, 100.0) / 1000.0)
+      last_frame = now
+    }
+  }
 }
 
 pub view Stage() {
   <canvas
     id="garden"
-    width="1280"
-    height="720"
     role="img"
-    aria-label="The garden"
-    on.mount={paint(element)}
+    aria-label="The basilisk in {game.walk.world.garden.name}"
+    on.mount={await animate(element)}
+    on.pointermove={controls.move_pointer(event)}
+    on.pointerdown={controls.press_pointer(event)}
+    on.pointerup={controls.release("pointer")}
+    on.pointercancel={controls.release("pointer")}
   ></canvas>
 }

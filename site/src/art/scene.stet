@@ -1,10 +1,14 @@
 // Puts one frame of a garden together, from the back to the front.
 import browser
+import math { tau }
 import ../rules/garden { Garden }
+import ../rules/geometry { heading, point }
+import ../rules/journey { Journey }
 import ../rules/terrain { garden_height, garden_width }
 import ../rules/world { World }
 import ./backdrop { Hour }
-import ./brush { Brush }
+import ./beam
+import ./brush { Brush, gold, ink, white }
 import ./figures
 import ./gate
 import ./hero
@@ -40,17 +44,47 @@ pub fn Layers.new(garden: Garden, hour: Hour, pixels: Int) -> Layers {
   Layers { hour, behind, in_front }
 }
 
-pub fn draw(brush: Brush, layers: Layers, world: World, seconds: F64) {
+pub fn draw(brush: Brush, layers: Layers, walk: Journey, seconds: F64) {
+  world = walk.world
   brush.pen.draw_image(layers.behind, 0, 0, garden_width, garden_height)
   gate.draw_ropes(brush, world)
-  for id in 0..world.ages.size {
-    pose = world.pose(id)
-    brush.at(pose.bounds.center(), () => figures.draw(brush, pose))
-  }
-
+  for id in 0..world.ages.size { draw_thing(brush, world, id) }
   mirrors.draw(brush, world.garden, layers.hour, seconds)
   brush.pen.draw_image(layers.in_front, 0, 0, garden_width, garden_height)
   brush.at(world.garden.gate, () => gate.draw(brush, if world.is_gate_open() { 1.0 } else { 0.0 }))
-  brush.at(world.garden.flower, () => gate.draw_flower(brush, gate.petals[Int(layers.hour)]))
-  hero.draw(brush, world.him, 0)
+  if not walk.has_flower() {
+    brush.glow(world.garden.flower, 55, 0xfff3c2, 0.7)
+    brush.at(world.garden.flower, angle: 0.25 * (seconds * 2.0).sin(), () => {
+      gate.draw_flower(brush, gate.petals[walk.progress.garden])
+    })
+  }
+
+  beam.draw(brush, world, seconds)
+  lowered = if world.him.are_shades_down { 1.0 } else { 0.0 }
+  hero.draw(brush.in_stone(world.stones.has(:basilisk)), world.him, lowered)
+  draw_timers(brush, world)
+}
+
+// A stone trembles when it's about to wake.
+fn draw_thing(brush: Brush, world: World, id: Int) {
+  (pose, share_left) = (world.pose(id), world.stones.share_left(:thing(id)))
+  tremble = max(0.22 - (share_left else 1.0), 0.0) * 12.0 * (F64(world.stones.now) * 0.4).sin()
+  brush.at(pose.bounds.center() + point(tremble, 0), () => {
+    figures.draw(brush.in_stone(share_left is not none), pose)
+  })
+}
+
+// Each stone has a ring that runs down, around its place in the order of waking.
+fn draw_timers(brush: Brush, world: World) {
+  for place, stone in world.stones.queue {
+    bounds = world.bounds_of(stone.subject)
+    share = world.stones.share_left(stone.subject) else continue
+    brush.at(point(bounds.right + 14.0, bounds.top - 6.0), () => {
+      brush.disc(point(0, 0), 14, ink)
+      end = heading((share * 0.999 - 0.25) * tau) * 11.0
+      arc = "M0-11A11 11 0 {if share > 0.5 { 1 } else { 0 }} 1 {end.x} {end.y}"
+      brush.line(arc, if share > 0.22 { gold } else { 0xff6b6b }, 3)
+      brush.write("{place + 1}", point(0, 4.5), "bold 13px", white)
+    })
+  }
 }

@@ -1,0 +1,48 @@
+// Steps and questions that the page tests share. Spots are given in a garden's units.
+import test_tabs { BrowserTab, TestColor, css, open_tab, wait }
+
+pub const garden = css("#garden")
+
+pub fn start_playing() -> BrowserTab {
+  tab = open_tab("/")
+  tab.set_frame_rate(20)
+  wait(100ms)
+  tab
+}
+
+pub fn scale_of(tab: BrowserTab, canvas: Str) -> F64 { tab.bounding_box(canvas).width / 1280.0 }
+
+pub fn color_at(tab: BrowserTab, x: F64, y: F64, canvas: Str = garden) -> TestColor {
+  scale = scale_of(tab, canvas)
+  tab.color_at(canvas, x * scale, y * scale)
+}
+
+pub fn aim_at(tab: BrowserTab, x: F64, y: F64) {
+  scale = scale_of(tab, garden)
+  tab.point_at(garden, x * scale, y * scale)
+}
+
+pub fn glance_at(tab: BrowserTab, x: F64, y: F64) {
+  aim_at(tab, x, y)
+  tab.pointer_down()
+  tab.pointer_up()
+  wait(200ms)
+}
+
+pub fn hold_for(tab: BrowserTab, key: Str, time: Duration) {
+  tab.key_down(key)
+  wait(time)
+  tab.key_up(key)
+}
+
+pub fn is_gray(color: TestColor) -> Bool {
+  (color.r - color.g).abs() < 10 and (color.g - color.b).abs() < 10 and 110 < color.r < 245
+}
+
+// Whether he's standing within a few units of this spot, going by the red of his bow tie.
+pub fn is_he_at(tab: BrowserTab, x: F64, y: F64) -> Bool {
+  [-15.0, -10.0, -5.0, 0.0, 5.0, 10.0, 15.0].any(offset => {
+    color = color_at(tab, x + offset, y - 35.0)
+    color.r > 180 and color.g < 90
+  })
+}
