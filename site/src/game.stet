@@ -1,5 +1,6 @@
 // The game that's being played, and how it keeps time with the screen.
 import ./controls
+import ./rules/aim
 import ./rules/journey { Event, Journey }
 import ./rules/progress { Progress }
 import ./rules/stones { ticks_a_second }
@@ -17,7 +18,8 @@ pub fn advance(seconds: F64) {
   @ticks_owed += seconds * speed * F64(ticks_a_second)
   while @ticks_owed >= 1.0 {
     @ticks_owed -= 1.0
-    for event in @walk.step(controls.next_wish(controls.pointer)) { react_to(event) }
+    wish = controls.next_wish(aim.steadied(@walk.world, controls.pointer))
+    for event in @walk.step(wish) { react_to(event) }
   }
 }
 

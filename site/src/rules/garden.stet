@@ -36,7 +36,7 @@ pub data Garden {
 }
 
 // Everything that a gaze can meet, when the things are at these ages.
-fn Garden.scene(self, ages: [Int], him: Basilisk) -> List<Obstacle> {
+pub fn Garden.scene(self, ages: [Int], him: Basilisk) -> List<Obstacle> {
   var scene = him.shapes().map(shape => Obstacle { shape, role: :subject(:basilisk) })
   for wall in @walls {
     scene.push(Obstacle { shape: :block(wall.bounds), role: :scenery })
