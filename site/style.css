@@ -1,6 +1,116 @@
 @import "stet/look";
 
-/* The build works out the page's colors from this one. `stet doc PAGE-PARTS.look` has the other settings, and the classes. */
-@palette { color: #2a5bd7 }
+@palette { color: #d12d70; gray: warm }
 
-canvas { display: block; width: 100%; aspect-ratio: 16 / 9; touch-action: none }
+:root {
+  --font-sans: Georgia, "Liberation Serif", serif;
+  --font-heading: var(--font-sans);
+  --font-size: 17px;
+  --radius: 10px;
+  --ink: #26202e;
+  --paper: #fff8e7;
+  --yew: #142622;
+  --gold: #ffd257;
+}
+
+body { margin: 0; background: var(--yew) }
+
+/* The garden is as large as it can be while the bar above it and the hint below it still fit. */
+main {
+  display: grid;
+  grid-template-columns: minmax(0, 1fr);
+  align-content: center;
+  gap: 10px;
+  width: min(100% - 16px, (100dvh - var(--around-garden, 120px)) * 16 / 9);
+  min-height: 100dvh;
+  margin: auto;
+  background: none;
+  color: var(--paper);
+  outline: none;
+}
+
+canvas {
+  display: block;
+  width: 100%;
+  aspect-ratio: 16 / 9;
+  border-radius: 14px;
+  box-shadow: 0 10px 40px #0008;
+}
+
+#garden { cursor: crosshair; touch-action: none; user-select: none }
+
+.hint { margin: 0; font-size: 1.15rem; font-style: italic; text-align: center }
+
+/* The status bar */
+
+.status-bar {
+  display: grid;
+  grid-template-columns: 1fr auto 1fr;
+  align-items: center;
+  gap: 8px 14px;
+  white-space: nowrap;
+  user-select: none;
+}
+
+.status-bar h1 { margin: 0; font-size: 1.35rem }
+.status-bar small { margin-right: 6px; color: var(--gold); font-size: 0.95rem; font-weight: normal }
+
+.stones { display: flex; gap: 6px; margin: 0; padding: 0; list-style: none }
+
+.stones li {
+  position: relative;
+  width: 80px;
+  height: 28px;
+  margin: 0;
+  overflow: hidden;
+  border: 1px dashed #fff5;
+  border-radius: 14px;
+  font-size: 0.95rem;
+  line-height: 26px;
+  text-align: center;
+}
+
+.stones .taken { border: 1px solid #d5d3cf }
+.stones div { position: absolute; height: 100%; background: #66676e }
+.stones span { position: relative }
+
+.tally { display: flex; align-items: center; justify-content: end; gap: 6px }
+.tally span { display: flex; align-items: center; gap: 5px; margin-right: 8px; font-variant-numeric: tabular-nums }
+.tally span svg { color: var(--gold) }
+.tally button { border-color: #fff3; background: none; color: inherit }
+.tally button:hover { background: #fff2 }
+
+/* The title card and the pause menu */
+
+.title-screen { position: relative }
+
+.title-card {
+  position: absolute;
+  top: 50%;
+  right: 4%;
+  display: grid;
+  gap: 18px;
+  width: 450px;
+  padding: 30px 34px;
+  border-radius: 16px;
+  outline: 1px solid #d9b86c;
+  outline-offset: -9px;
+  background: var(--paper);
+  box-shadow: 0 12px 40px #14262255;
+  color: var(--ink);
+  translate: 0 -50%;
+}
+
+.title-card h1 { margin: 0; font-size: 1.9rem; line-height: 1.1 }
+.title-card em { display: block; color: #d12d70; font-size: 1.5em }
+.title-card p { margin: 0 }
+.title-card button { flex: 1; min-height: 44px; font-size: 1.1rem }
+
+.instructions { display: grid; grid-template-columns: 1fr 1fr; gap: 12px; margin: 0 }
+.instructions div { display: block }
+.instructions dt { color: var(--ink); font-weight: bold }
+.instructions dd { margin: 0 }
+.instructions kbd + kbd { margin-left: 3px }
+
+dialog { width: 400px; background: var(--paper); color: var(--ink) }
+dialog button { width: 100% }

@@ -1,8 +1,26 @@
+// A polite basilisk is late for a party, and his glance turns things to stone for a little while.
+import ./commands
 import ./controls
+import ./game
+import ./menus { PauseMenu, TitleCard }
 import ./stage { Stage }
+import ./status { StatusBar }
+
+fn press_key(event: KeyEvent) {
+  if game.phase != :playing { return }
+  controls.press_key(event)
+  commands.press_key(event)
+}
 
 view Page() {
-  <main on.keydown={controls.press_key(event)} on.keyup={controls.release(event.code)}>
-    <Stage/>
+  <main class="light" on.keydown={press_key(event)} on.keyup={controls.release(event.code)}>
+    if game.phase == :title {
+      <div class="title-screen"><Stage/><TitleCard/></div>
+    } else {
+      <StatusBar/>
+      <Stage/>
+      <p class="hint" role="status">{game.walk.world.garden.hint}</p>
+    }
+    if game.phase == :paused { <PauseMenu/> }
   </main>
 }

@@ -1,6 +1,7 @@
 // The game that's being played, and how it keeps time with the screen.
 import ./controls
 import ./rules/aim
+import ./rules/basilisk { Wish }
 import ./rules/journey { Event, Journey }
 import ./rules/progress { Progress }
 import ./rules/stones { ticks_a_second }
@@ -8,22 +9,65 @@ import ./rules/stones { ticks_a_second }
 // He's stone for as long as anything else is, but nobody wants to watch that for six seconds.
 const statue_speedup = 3.0
 
+pub type Phase = title | playing | paused | arrived
+
+pub var phase = Phase.title
 pub var walk = Journey(Progress {})
 
 // The part of a tick that the last frame left over.
 var ticks_owed = 0.0
+
+pub fn start() {
+  @walk = Journey(Progress {})
+  resume()
+}
+
+pub fn pause() {
+  if @phase == :playing { @phase = :paused }
+}
+
+// A key that was let go in the meantime may never have been reported.
+pub fn resume() {
+  controls.release_all()
+  @phase = :playing
+}
+
+pub fn restart_garden() {
+  @walk.restart_garden()
+  resume()
+}
+
+pub fn take_detour() {
+  resume()
+  @walk.take_detour()
+  react_to(:left_garden)
+}
+
+task pause_when_left {
+  loop {
+    await Window.wait_for(["blur", "visibilitychange"])
+    pause()
+  }
+}
 
 pub fn advance(seconds: F64) {
   speed = if @walk.world.stones.has(:basilisk) { statue_speedup } else { 1.0 }
   @ticks_owed += seconds * speed * F64(ticks_a_second)
   while @ticks_owed >= 1.0 {
     @ticks_owed -= 1.0
-    wish = controls.next_wish(aim.steadied(@walk.world, controls.pointer))
-    for event in @walk.step(wish) { react_to(event) }
+    match @phase {
+      :title => @walk.world.step(Wish { aim: controls.pointer })
+      :playing => {
+        wish = controls.next_wish(aim.steadied(@walk.world, controls.pointer))
+        for event in @walk.step(wish) { react_to(event) }
+      }
+      :paused | :arrived => {}
+    }
   }
 }
 
 fn react_to(event: Event) {
   // Otherwise he'd wake, still staring at himself, and turn straight back to stone.
   if event == :petrified(:basilisk) { controls.raise_shades() }
+  if @walk.has_arrived { @phase = :arrived }
 }

@@ -7,6 +7,8 @@ pub fn start_playing() -> BrowserTab {
   tab = open_tab("/")
   tab.set_frame_rate(20)
   wait(100ms)
+  tab.click("Set off")
+  wait(100ms)
   tab
 }
 
@@ -34,6 +36,17 @@ pub fn hold_for(tab: BrowserTab, key: Str, time: Duration) {
   wait(time)
   tab.key_up(key)
 }
+
+pub fn go_around(tab: BrowserTab, gardens: Int = 1) {
+  for _ in 0..gardens {
+    tab.click("Pause")
+    tab.click("Go around it, and lose a minute")
+  }
+
+  wait(600ms)
+}
+
+pub fn stones(tab: BrowserTab) -> List<Text> { tab.texts(css(".stones .taken")) }
 
 pub fn is_gray(color: TestColor) -> Bool {
   (color.r - color.g).abs() < 10 and (color.g - color.b).abs() < 10 and 110 < color.r < 245

@@ -1,6 +1,7 @@
 // The canvas on which the gardens are played, and the loop that draws it.
 import browser
 import ./art/backdrop { Hour }
+import ./art/brush { Brush }
 import ./art/scene
 import ./controls
 import ./game
@@ -10,6 +11,15 @@ fn pixels_for(canvas: HTMLCanvasElement) -> Int {
   (F64(canvas.client_width) * window.device_pixel_ratio).to_int_clamped(320, 2560)
 }
 
+fn draw_frame(brush: Brush, layers: scene.Layers, seconds: F64) {
+  scene.draw_garden(brush, layers, game.walk, seconds)
+  if game.phase == :title {
+    scene.draw_portrait(brush, game.walk.world.him, seconds)
+  } else {
+    scene.draw_basilisk(brush, game.walk.world, seconds)
+  }
+}
+
 fn animate(canvas: HTMLCanvasElement) {
   var last_frame = await Window.next_frame()
   loop {
@@ -17,7 +27,7 @@ fn animate(canvas: HTMLCanvasElement) {
     brush = scene.fit(canvas, pixels)
     layers = scene.Layers(game.walk.world.garden, Hour.all[number], pixels)
     while number == game.walk.progress.garden and pixels == pixels_for(canvas) {
-      scene.draw(brush, layers, game.walk, last_frame / 1000.0)
+      draw_frame(brush, layers, last_frame / 1000.0)
       now = await Window.next_frame()
 
       // A hidden tab gets no frames, so a long gap counts as a short one.

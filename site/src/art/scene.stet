@@ -1,6 +1,7 @@
 // Puts one frame of a garden together, from the back to the front.
 import browser
 import math { tau }
+import ../rules/basilisk { Basilisk }
 import ../rules/garden { Garden }
 import ../rules/geometry { heading, point }
 import ../rules/journey { Journey }
@@ -44,7 +45,7 @@ pub fn Layers.new(garden: Garden, hour: Hour, pixels: Int) -> Layers {
   Layers { hour, behind, in_front }
 }
 
-pub fn draw(brush: Brush, layers: Layers, walk: Journey, seconds: F64) {
+pub fn draw_garden(brush: Brush, layers: Layers, walk: Journey, seconds: F64) {
   world = walk.world
   brush.pen.draw_image(layers.behind, 0, 0, garden_width, garden_height)
   gate.draw_ropes(brush, world)
@@ -58,7 +59,17 @@ pub fn draw(brush: Brush, layers: Layers, walk: Journey, seconds: F64) {
       gate.draw_flower(brush, gate.petals[walk.progress.garden])
     })
   }
+}
 
+// Before he sets off, he poses close up, and now and then peers over his sunglasses.
+pub fn draw_portrait(brush: Brush, him: Basilisk, seconds: F64) {
+  lowered = ((seconds * 1.3).sin() * 6.0 - 4.0).clamp(0, 1)
+  brush.at(point(310, 594), scale: 3.4, () => {
+    hero.draw(brush, Basilisk { ..Basilisk(point(0, 0)), look: him.look }, lowered)
+  })
+}
+
+pub fn draw_basilisk(brush: Brush, world: World, seconds: F64) {
   beam.draw(brush, world, seconds)
   lowered = if world.him.are_shades_down { 1.0 } else { 0.0 }
   hero.draw(brush.in_stone(world.stones.has(:basilisk)), world.him, lowered)

@@ -40,6 +40,13 @@ pub fn World.bounds_of(self, subject: Subject) -> Rect {
   }
 }
 
+pub fn World.name_of(self, subject: Subject) -> Text {
+  match subject {
+    :basilisk => "himself"
+    :thing(id) => @garden.things[id].kind.one
+  }
+}
+
 // Lets one tick pass.
 pub fn World.step(edit self, wish: Wish) {
   claim identical(@garden, old @garden) and @ages.size == old @ages.size

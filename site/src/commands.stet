@@ -1,0 +1,20 @@
+// The keys that aren't for moving him.
+import widgets/shortcuts
+import ./game
+
+pub type Command = pause | restart
+
+pub const all: List<shortcuts.Command<Command>> = [
+  shortcuts.Command { id: Command.pause, label: "Pause", keys: "escape" },
+  shortcuts.Command { id: Command.restart, label: "Restart this garden", keys: "r" },
+]
+
+var listener = shortcuts.Listener()
+
+pub fn press_key(event: KeyEvent) {
+  command = @listener.press(event, all) else return
+  match command {
+    :pause => game.pause()
+    :restart => game.restart_garden()
+  }
+}

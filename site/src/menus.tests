@@ -1,0 +1,51 @@
+import test_tabs { css, role, wait }
+import ./player { go_around, hold_for, is_he_at, start_playing }
+
+with test_tabs
+
+test "the clock stands still while the game is paused" {
+  tab = start_playing()
+  wait(1500ms)
+  tab.press("escape")
+  wait(2s)
+  expect tab.is_visible("Catching his breath") and tab.texts(role(:timer)) == ["0:01 late"]
+  tab.press("escape")
+  wait(1s)
+  expect not tab.is_visible("Catching his breath") and tab.texts(role(:timer)) == ["0:02 late"]
+}
+
+test "leaving the tab pauses the game, and lets go of a key that was held" {
+  tab = start_playing()
+  tab.key_down("d")
+  tab.hide()
+  tab.show()
+  tab.click("Carry on")
+  wait(500ms)
+  expect is_he_at(tab, 190, 590)
+}
+
+test "Space springs, and doesn't press the Pause button that has the focus" {
+  tab = start_playing()
+  tab.click("Pause")
+  tab.click("Carry on")
+  tab.press("space")
+  wait(400ms)
+  expect is_he_at(tab, 190, 461)
+}
+
+test "R puts him back at the start" {
+  tab = start_playing()
+  hold_for(tab, "d", 500ms)
+  tab.press("r")
+  wait(100ms)
+  expect is_he_at(tab, 190, 590)
+}
+
+test "going around a garden leads to the next, a minute later" {
+  tab = start_playing()
+  go_around(tab)
+  expect tab.texts(css("h1")) == ["2 of 8 The Butterfly Terrace"]
+  expect tab.has_text(css(".hint"), "Build a staircase.")
+  expect tab.texts(role(:timer)) == ["1:00 late"]
+  expect is_he_at(tab, 150, 620)
+}

@@ -1,0 +1,42 @@
+// The bar above the garden: where he is, what's stone, and how late he is.
+import icons { Icon }
+import ./game
+import ./rules/gardens
+import ./rules/progress { minutes_and_seconds }
+import ./rules/stones { max_stones }
+
+pub view StatusBar() {
+  live number = game.walk.progress.garden
+  live flowers = game.walk.progress.flowers.size
+  live lateness = minutes_and_seconds(game.walk.progress.ticks)
+
+  <header class="status-bar">
+    <h1><small>"{@number + 1} of {gardens.all.size} "</small>{gardens.all[@number].name}</h1>
+    <ol class="stones" aria-label="Stone just now, oldest first">
+      for place in 0..max_stones { <StoneSlot place={place}/> }
+    </ol>
+    <div class="tally">
+      <span class="flowers">
+        <Icon name={icons.flower}/>{@flowers.with_noun("flower", "flowers")}
+      </span>
+      <span role="timer"><Icon name={icons.clock}/>"{@lateness} late"</span>
+      <button class="icon" aria-label="Pause" on.click={game.pause()}>
+        <Icon name={icons.pause}/>
+      </button>
+    </div>
+  </header>
+}
+
+view StoneSlot(place: Int) {
+  live subject = game.walk.world.stones.queue.get(place)?.subject
+
+  if @subject is some(subject) {
+    percent = (game.walk.world.stones.share_left(subject) else 0.0) * 100.0
+    <li class="taken">
+      <div style.width="{percent.round()}%"></div>
+      <span>{game.walk.world.name_of(subject)}</span>
+    </li>
+  } else {
+    <li aria-label="Free"></li>
+  }
+}
