@@ -1,4 +1,5 @@
 // The game that's being played, and how it keeps time with the screen.
+import ./art/effects { Effects }
 import ./controls
 import ./rules/aim
 import ./rules/basilisk { Wish }
@@ -13,6 +14,7 @@ pub type Phase = title | playing | paused | arrived
 
 pub var phase = Phase.title
 pub var walk = Journey(Progress {})
+pub var flourishes = Effects()
 
 // The part of a tick that the last frame left over.
 var ticks_owed = 0.0
@@ -51,6 +53,7 @@ task pause_when_left {
 }
 
 pub fn advance(seconds: F64) {
+  @flourishes.advance(seconds, @walk.world)
   speed = if @walk.world.stones.has(:basilisk) { statue_speedup } else { 1.0 }
   @ticks_owed += seconds * speed * F64(ticks_a_second)
   while @ticks_owed >= 1.0 {
@@ -67,6 +70,8 @@ pub fn advance(seconds: F64) {
 }
 
 fn react_to(event: Event) {
+  @flourishes.show(event, @walk)
+
   // Otherwise he'd wake, still staring at himself, and turn straight back to stone.
   if event == :petrified(:basilisk) { controls.raise_shades() }
   if @walk.has_arrived { @phase = :arrived }

@@ -12,11 +12,11 @@ fn pixels_for(canvas: HTMLCanvasElement) -> Int {
 }
 
 fn draw_frame(brush: Brush, layers: scene.Layers, seconds: F64) {
-  scene.draw_garden(brush, layers, game.walk, seconds)
+  scene.draw_garden(brush, layers, game.walk, game.flourishes, seconds)
   if game.phase == :title {
     scene.draw_portrait(brush, game.walk.world.him, seconds)
   } else {
-    scene.draw_basilisk(brush, game.walk.world, seconds)
+    scene.draw_basilisk(brush, game.walk.world, game.flourishes, seconds)
   }
 }
 

@@ -11,6 +11,8 @@ pub const ink = 0x26202e
 pub const white = 0xffffff
 pub const gold = 0xffd257
 
+const typeface = "Georgia, 'Liberation Serif', serif"
+
 pub data Brush {
   pen: CanvasRenderingContext2D,
   is_stone: Bool = false,
@@ -104,9 +106,14 @@ pub fn Brush.glow(self, center: Point, radius: F64, color: Color, alpha: F64) {
 // Centers the text on a spot of its baseline. The style is as in CSS, such as "bold 16px".
 pub fn Brush.write(self, text: Str, spot: Point, style: Str, color: Color) {
   @pen.fill_style = @paint(color)
-  @pen.font = "{style} Georgia, serif"
+  @pen.font = "{style} {typeface}"
   @pen.text_align = :center
   @pen.fill_text(text, spot.x, spot.y)
+}
+
+pub fn Brush.width_of(self, text: Str, style: Str) -> F64 {
+  @pen.font = "{style} {typeface}"
+  @pen.measure_text(text).width
 }
 
 // Draws with the origin moved. A drawing that's flipped faces left, and turns the other way too.

@@ -10,6 +10,7 @@ import ../rules/world { World }
 import ./backdrop { Hour }
 import ./beam
 import ./brush { Brush, gold, ink, white }
+import ./effects { Effects }
 import ./figures
 import ./gate
 import ./hero
@@ -45,14 +46,14 @@ pub fn Layers.new(garden: Garden, hour: Hour, pixels: Int) -> Layers {
   Layers { hour, behind, in_front }
 }
 
-pub fn draw_garden(brush: Brush, layers: Layers, walk: Journey, seconds: F64) {
+pub fn draw_garden(brush: Brush, layers: Layers, walk: Journey, effects: Effects, seconds: F64) {
   world = walk.world
   brush.pen.draw_image(layers.behind, 0, 0, garden_width, garden_height)
   gate.draw_ropes(brush, world)
   for id in 0..world.ages.size { draw_thing(brush, world, id) }
   mirrors.draw(brush, world.garden, layers.hour, seconds)
   brush.pen.draw_image(layers.in_front, 0, 0, garden_width, garden_height)
-  brush.at(world.garden.gate, () => gate.draw(brush, if world.is_gate_open() { 1.0 } else { 0.0 }))
+  brush.at(world.garden.gate, () => gate.draw(brush, effects.gate_openness))
   if not walk.has_flower() {
     brush.glow(world.garden.flower, 55, 0xfff3c2, 0.7)
     brush.at(world.garden.flower, angle: 0.25 * (seconds * 2.0).sin(), () => {
@@ -69,11 +70,11 @@ pub fn draw_portrait(brush: Brush, him: Basilisk, seconds: F64) {
   })
 }
 
-pub fn draw_basilisk(brush: Brush, world: World, seconds: F64) {
+pub fn draw_basilisk(brush: Brush, world: World, effects: Effects, seconds: F64) {
   beam.draw(brush, world, seconds)
-  lowered = if world.him.are_shades_down { 1.0 } else { 0.0 }
-  hero.draw(brush.in_stone(world.stones.has(:basilisk)), world.him, lowered)
+  hero.draw(brush.in_stone(world.stones.has(:basilisk)), world.him, effects.shades_lowered)
   draw_timers(brush, world)
+  effects.draw(brush, world)
 }
 
 // A stone trembles when it's about to wake.
