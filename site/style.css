@@ -114,3 +114,18 @@ canvas {
 
 dialog { width: 400px; background: var(--paper); color: var(--ink) }
 dialog button { width: 100% }
+
+/* The arrival */
+
+.arrival { display: flex; flex-wrap: wrap; align-items: center; gap: 10px }
+.arrival div { flex: 1 1 420px }
+.arrival h1 { margin: 0; outline: none; font-size: 1.25rem }
+.arrival p { margin: 0; font-size: 0.95rem; font-style: italic; line-height: 1.25 }
+
+@media (prefers-reduced-motion: no-preference) {
+  #picture { animation: develop 1.4s ease-out }
+}
+
+@keyframes develop {
+  from { filter: sepia(1) brightness(2.2); opacity: 0; rotate: -3deg; scale: 0.85 }
+}

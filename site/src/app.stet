@@ -1,4 +1,5 @@
 // A polite basilisk is late for a party, and his glance turns things to stone for a little while.
+import ./arrival { Arrival }
 import ./commands
 import ./controls
 import ./game
@@ -14,12 +15,14 @@ fn press_key(event: KeyEvent) {
 
 view Page() {
   <main class="light" on.keydown={press_key(event)} on.keyup={controls.release(event.code)}>
-    if game.phase == :title {
-      <div class="title-screen"><Stage/><TitleCard/></div>
-    } else {
-      <StatusBar/>
-      <Stage/>
-      <p class="hint" role="status">{game.walk.world.garden.hint}</p>
+    match game.phase {
+      :title => <div class="title-screen"><Stage/><TitleCard/></div>
+      :playing | :paused => {
+        <StatusBar/>
+        <Stage/>
+        <p class="hint" role="status">{game.walk.world.garden.hint}</p>
+      }
+      :arrived => <Arrival progress={game.walk.progress}/>
     }
     if game.phase == :paused { <PauseMenu/> }
   </main>

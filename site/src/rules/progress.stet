@@ -29,6 +29,9 @@ pub fn Progress.poses(self) -> List<Pose> {
   @sculptures.filter_map(made => gardens.all[made.garden].things.get(made.id)?.pose(made.age))
 }
 
+// However often he catches his own reflection, that's one sculpture.
+pub fn Progress.sculpture_count(self) -> Int { @poses().size + min(@self_portraits, 1) }
+
 // How many sculptures there are of each kind, such as "2 leaves".
 pub fn Progress.catalog(self) -> List<Text> {
   poses = @poses()

@@ -1,0 +1,54 @@
+// The last screen, with the picture of his sculpture garden.
+import browser
+import icons { Icon }
+import widgets/toasts
+import ./art/picture
+import ./art/scene
+import ./game
+import ./rules/gardens
+import ./rules/progress { Progress, minutes_and_seconds }
+
+// It's this wide on any screen, so that it's worth saving from a small one too.
+const picture_pixels = 2560
+
+action save_picture() {
+  skip if running
+
+  canvas = document.element("canvas#picture")
+  if await canvas.blob("image/png") is some(image) {
+    Files.download(File([image], "accidental-sculpture-garden.png"))
+  } else {
+    toasts.show("This browser wouldn't save the picture.", kind: :error)
+  }
+}
+
+pub view Arrival(progress: Progress) {
+  catalog = if progress.sculpture_count() == 0 {
+    "nothing at all"
+  } else {
+    progress.catalog().join(", ")
+  }
+
+  <canvas
+    id="picture"
+    role="img"
+    aria-label="The basilisk at the party, with his sculptures on plinths behind him"
+    on.mount={picture.draw(scene.fit(element, picture_pixels), progress)}
+  ></canvas>
+  <footer class="arrival">
+    <div>
+      // The focus isn't given to a button, which a last tap of Space would press.
+      <h1 tabindex="-1" autofocus>
+        "He made it, {minutes_and_seconds(progress.ticks)} late, "
+        "with {progress.flowers.size} of {gardens.all.size} flowers "
+        "and {progress.tumbles.with_noun("tumble", "tumbles")}."
+      </h1>
+      <p>"On show: {catalog}."</p>
+    </div>
+    <button class="primary" on.click={save_picture()}>
+      <Icon name={icons.download}/>"Save the picture"
+    </button>
+    <button on.click={game.start()}>"Play again"</button>
+  </footer>
+  <toasts.ToastList/>
+}
