@@ -104,6 +104,7 @@ canvas {
 .title-card h1 { margin: 0; font-size: 1.9rem; line-height: 1.1 }
 .title-card em { display: block; color: #d12d70; font-size: 1.5em }
 .title-card p { margin: 0 }
+.title-card .best { font-style: italic; text-align: center }
 .title-card button { flex: 1; min-height: 44px; font-size: 1.1rem }
 
 .instructions { display: grid; grid-template-columns: 1fr 1fr; gap: 12px; margin: 0 }

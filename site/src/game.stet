@@ -6,6 +6,7 @@ import ./rules/basilisk { Wish }
 import ./rules/journey { Event, Journey }
 import ./rules/progress { Progress }
 import ./rules/stones { ticks_a_second }
+import ./saves
 
 // He's stone for as long as anything else is, but nobody wants to watch that for six seconds.
 const statue_speedup = 3.0
@@ -19,8 +20,8 @@ pub var flourishes = Effects()
 // The part of a tick that the last frame left over.
 var ticks_owed = 0.0
 
-pub fn start() {
-  @walk = Journey(Progress {})
+pub fn start(from: Progress = Progress {}) {
+  @walk = Journey(from)
   resume()
 }
 
@@ -74,5 +75,10 @@ fn react_to(event: Event) {
 
   // Otherwise he'd wake, still staring at himself, and turn straight back to stone.
   if event == :petrified(:basilisk) { controls.raise_shades() }
-  if @walk.has_arrived { @phase = :arrived }
+  if @walk.has_arrived {
+    saves.finish(@walk.progress.ticks)
+    @phase = :arrived
+  } else if event == :left_garden {
+    saves.keep(@walk.progress)
+  }
 }

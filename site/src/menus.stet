@@ -3,6 +3,8 @@ import widgets/dialog
 import widgets/shortcuts
 import ./commands
 import ./game
+import ./rules/progress { minutes_and_seconds }
+import ./saves
 
 pub view TitleCard() {
   <section class="title-card">
@@ -12,8 +14,18 @@ pub view TitleCard() {
     </p>
     <Instructions/>
     <div class="row">
-      <button class="primary" autofocus on.click={game.start()}>"Set off"</button>
+      if saves.unfinished is some(unfinished) {
+        <button class="primary" autofocus on.click={game.start(from: unfinished)}>
+          "Back to garden {unfinished.garden + 1}"
+        </button>
+        <button on.click={game.start()}>"Start afresh"</button>
+      } else {
+        <button class="primary" autofocus on.click={game.start()}>"Set off"</button>
+      }
     </div>
+    if saves.best_ticks is some(ticks) {
+      <p class="best">"At his most punctual, he was {minutes_and_seconds(ticks)} late."</p>
+    }
   </section>
 }
 

@@ -12,6 +12,16 @@ pub fn start_playing() -> BrowserTab {
   tab
 }
 
+// Starts from a saved walk, whose other fields can be given as JSON. The first garden is number 1.
+pub fn start_in_garden(number: Int, fields: Str = `"ticks": 0`) -> BrowserTab {
+  tab = open_tab("/")
+  tab.set_frame_rate(20)
+  tab.store(:local, "basilisk", `{"unfinished": {"garden": ` + "{number - 1}, {fields}}}")
+  tab.click("Back to garden {number}")
+  wait(100ms)
+  tab
+}
+
 pub fn scale_of(tab: BrowserTab, canvas: Str) -> F64 { tab.bounding_box(canvas).width / 1280.0 }
 
 pub fn color_at(tab: BrowserTab, x: F64, y: F64, canvas: Str = garden) -> TestColor {

@@ -1,4 +1,5 @@
 // What he has to show for the walk so far.
+import json { Json }
 import ./gardens
 import ./stones { ticks_a_second }
 import ./things { Kind, Pose }
@@ -7,6 +8,7 @@ pub type GardenNumber = Int where 0 <= it < gardens.all.size
 
 // One of a garden's things, and the age at which he last turned it to stone.
 pub data Sculpture { garden: GardenNumber, id: Int, age: Size }
+pub Sculpture is Json
 
 pub data Progress {
   garden: GardenNumber = 0,
@@ -17,6 +19,8 @@ pub data Progress {
   self_portraits: Size = 0,
   tumbles: Size = 0,
 }
+
+pub Progress is Json
 
 // A thing that's turned to stone again is still one sculpture, in its latest pose.
 pub fn Progress.record(edit self, sculpture: Sculpture) {
