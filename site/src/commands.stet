@@ -1,12 +1,14 @@
 // The keys that aren't for moving him.
 import widgets/shortcuts
 import ./game
+import ./sound
 
-pub type Command = pause | restart
+pub type Command = pause | restart | mute
 
 pub const all: List<shortcuts.Command<Command>> = [
   shortcuts.Command { id: Command.pause, label: "Pause", keys: "escape" },
   shortcuts.Command { id: Command.restart, label: "Restart this garden", keys: "r" },
+  shortcuts.Command { id: Command.mute, label: "Sound on or off", keys: "m" },
 ]
 
 var listener = shortcuts.Listener()
@@ -16,5 +18,6 @@ pub fn press_key(event: KeyEvent) {
   match command {
     :pause => game.pause()
     :restart => game.restart_garden()
+    :mute => sound.toggle()
   }
 }

@@ -7,6 +7,7 @@ import ./rules/journey { Event, Journey }
 import ./rules/progress { Progress }
 import ./rules/stones { ticks_a_second }
 import ./saves
+import ./sound
 
 // He's stone for as long as anything else is, but nobody wants to watch that for six seconds.
 const statue_speedup = 3.0
@@ -72,6 +73,7 @@ pub fn advance(seconds: F64) {
 
 fn react_to(event: Event) {
   @flourishes.show(event, @walk)
+  sound.play(event)
 
   // Otherwise he'd wake, still staring at himself, and turn straight back to stone.
   if event == :petrified(:basilisk) { controls.raise_shades() }

@@ -4,6 +4,7 @@ import ./game
 import ./rules/gardens
 import ./rules/progress { minutes_and_seconds }
 import ./rules/stones { max_stones }
+import ./sound
 
 pub view StatusBar() {
   live number = game.walk.progress.garden
@@ -20,6 +21,13 @@ pub view StatusBar() {
         <Icon name={icons.flower}/>{@flowers.with_noun("flower", "flowers")}
       </span>
       <span role="timer"><Icon name={icons.clock}/>"{@lateness} late"</span>
+      <button
+        class="icon"
+        aria-label="Turn the sound {if sound.is_muted { "on" } else { "off" }}"
+        on.click={sound.toggle()}
+      >
+        <Icon name={if sound.is_muted { icons.volume_x } else { icons.volume_2 }}/>
+      </button>
       <button class="icon" aria-label="Pause" on.click={game.pause()}>
         <Icon name={icons.pause}/>
       </button>
