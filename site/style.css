@@ -52,7 +52,7 @@ canvas {
   user-select: none;
 }
 
-.status-bar h1 { margin: 0; font-size: 1.35rem }
+.status-bar h1 { margin: 0; white-space: nowrap; font-size: 1.35rem }
 .status-bar small { margin-right: 6px; color: var(--gold); font-size: 0.95rem; font-weight: normal }
 
 .stones { display: flex; gap: 6px; margin: 0; padding: 0; list-style: none }
@@ -129,4 +129,53 @@ dialog button { width: 100% }
 
 @keyframes develop {
   from { filter: sepia(1) brightness(2.2); opacity: 0; rotate: -3deg; scale: 0.85 }
+}
+
+/* Touch screens and small windows */
+
+.for-touch, .touch-pad { display: none }
+
+@media (pointer: coarse) {
+  .for-keys, dl.shortcuts { display: none }
+  .for-touch { display: grid }
+
+  .touch-pad {
+    position: fixed;
+    inset: auto 10px 14px;
+    display: flex;
+    gap: 8px;
+    pointer-events: none;
+  }
+
+  .touch-pad button {
+    width: 64px;
+    height: 64px;
+    border-radius: 50%;
+    background: #fff8e7cc;
+    pointer-events: auto;
+    touch-action: none;
+    user-select: none;
+  }
+
+  .touch-pad button:last-child { margin-left: auto }
+}
+
+@media (max-width: 900px), (max-height: 620px) {
+  main { --around-garden: 100px; gap: 6px }
+  main:has(.title-screen, .arrival) { width: min(100% - 16px, max(660px, 140dvh)); padding-block: 8px }
+  .status-bar h1 { overflow: hidden; font-size: 1rem; text-overflow: ellipsis }
+  .stones li { width: 56px; font-size: 0.75rem }
+  .tally span { margin-right: 0; font-size: 0.8rem }
+  .tally span svg { display: none }
+  .hint { font-size: 0.85rem; line-height: 1.2 }
+  .title-card { right: 2%; gap: 8px; width: 400px; padding: 20px 22px; font-size: 0.9rem }
+  .title-card h1 { font-size: 1.4rem }
+}
+
+@media (max-width: 640px) and (orientation: portrait) {
+  .status-bar { grid-template-columns: auto 1fr; column-gap: 4px }
+  .status-bar h1 { grid-column: 1 / -1 }
+  .stones { gap: 3px }
+  .stones li { width: 50px }
+  .title-card { position: static; gap: 14px; width: auto; margin-top: 10px; translate: none }
 }

@@ -6,6 +6,7 @@ import ./game
 import ./menus { PauseMenu, TitleCard }
 import ./stage { Stage }
 import ./status { StatusBar }
+import ./touch_pad { TouchPad }
 
 fn press_key(event: KeyEvent) {
   if game.phase != :playing { return }
@@ -21,6 +22,7 @@ view Page() {
         <StatusBar/>
         <Stage/>
         <p class="hint" role="status">{game.walk.world.garden.hint}</p>
+        <TouchPad/>
       }
       :arrived => <Arrival progress={game.walk.progress}/>
     }

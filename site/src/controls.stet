@@ -58,7 +58,13 @@ pub fn move_pointer(event: PointerEvent) {
 
 pub fn press_pointer(event: PointerEvent) {
   move_pointer(event)
-  if event.button == 0 { hold("pointer", :shades) }
+  if event.button == 0 and not event.touch { hold("pointer", :shades) }
+}
+
+// A finger can't hover, so it aims while it's down, and he glances when it's lifted.
+pub fn lift_pointer(event: PointerEvent) {
+  release("pointer")
+  if event.touch { @glance_ticks = tap_ticks }
 }
 
 // If both directions are held, the later one wins.

@@ -30,7 +30,11 @@ pub view TitleCard() {
 }
 
 view Instructions() {
-  <dl class="instructions">
+  <dl class="instructions for-touch">
+    <div><dt>"Slither and spring"</dt><dd>"Use the arrow buttons"</dd></div>
+    <div><dt>"Lower his shades"</dt><dd>"Drag to aim, and let go"</dd></div>
+  </dl>
+  <dl class="instructions for-keys">
     <div>
       <dt>"Slither"</dt><dd><kbd>"A"</kbd><kbd>"D"</kbd>" or "<kbd>"←"</kbd><kbd>"→"</kbd></dd>
     </div>

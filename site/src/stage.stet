@@ -45,7 +45,8 @@ pub view Stage() {
     on.mount={await animate(element)}
     on.pointermove={controls.move_pointer(event)}
     on.pointerdown={controls.press_pointer(event)}
-    on.pointerup={controls.release("pointer")}
+    on.pointerup={controls.lift_pointer(event)}
     on.pointercancel={controls.release("pointer")}
+    on.contextmenu={event.prevent_default()}
   ></canvas>
 }

@@ -1,0 +1,49 @@
+import test_tabs { BrowserTab, css, open_blank_tab, wait }
+import ./player { garden, is_he_at, scale_of, stones }
+
+with test_tabs
+
+fn start_on_touch_screen(width: Int, height: Int) -> BrowserTab {
+  tab = open_blank_tab()
+  tab.add_touch_screen()
+  tab.resize(width, height)
+  tab.visit("/")
+  tab.set_frame_rate(20)
+  tab.tap("Set off")
+  wait(100ms)
+  tab
+}
+
+test "one finger runs while another aims, and he glances only when that's lifted" {
+  tab = start_on_touch_screen(1280, 800)
+  scale = scale_of(tab, garden)
+
+  // This lifts the finger between two leaves, either of which would fall into the glance.
+  wait(500ms)
+  tab.finger_down("Slither right", 30, 30)
+  tab.finger_down(garden, 960.0 * scale, 573.0 * scale, finger: 2)
+  wait(500ms)
+  tab.finger_up()
+  expect stones(tab) == []
+  tab.finger_up(finger: 2)
+  wait(200ms)
+  expect stones(tab) == ["snail"] and is_he_at(tab, 320, 590)
+}
+
+test "a touch that's interrupted stops him, and petrifies nothing" {
+  tab = start_on_touch_screen(1280, 800)
+  scale = scale_of(tab, garden)
+  tab.finger_down("Slither right", 30, 30)
+  tab.finger_down(garden, 960.0 * scale, 573.0 * scale, finger: 2)
+  wait(500ms)
+  tab.cancel_touch()
+  wait(600ms)
+  expect stones(tab) == [] and is_he_at(tab, 320, 590)
+}
+
+test "the garden and its hint fit a phone that's held either way" {
+  (width, height) = each((390, 800), (844, 390))
+  tab = start_on_touch_screen(width, height)
+  hint = tab.bounding_box(css(".hint"))
+  expect not tab.overflows_horizontally(css("html")) and hint.y + hint.height <= F64(height)
+}
