@@ -3,7 +3,7 @@ import ./basilisk { Basilisk }
 import ./gaze { Gaze, Obstacle }
 import ./geometry { Point, Rect, Shape, point, rect }
 import ./stones { Stones }
-import ./terrain { Terrain, garden_height }
+import ./terrain { Terrain, garden_height, garden_width }
 import ./things { Thing }
 
 pub type Material = turf | hedge | masonry
@@ -51,7 +51,11 @@ pub fn Garden.scene(self, ages: [Int], him: Basilisk) -> List<Obstacle> {
   }
 
   for id, thing in @things {
-    scene.push(Obstacle { shape: :block(thing.bounds(ages[id])), role: :subject(:thing(id)) })
+    // A stray glance at the sky mustn't spend a stone on something that hasn't come into view.
+    bounds = thing.bounds(ages[id])
+    if bounds.overlaps(rect(0, 0, garden_width, garden_height)) {
+      scene.push(Obstacle { shape: :block(bounds), role: :subject(:thing(id)) })
+    }
   }
 
   scene

@@ -91,3 +91,10 @@ test "brambles prickle him, and hide what has fallen into them" {
   glance_at(edit world, 0)
   expect world.stones.queue.is_empty()
 }
+
+test "a thing that's out of sight can't be petrified" {
+  var world = world_with([leaf_at(1340), Thing { ..leaf_at(1300), phase: 0.2 }])
+  glance_at(edit world, 0)
+  glance_at(edit world, 1)
+  expect world.stones.queue.map(stone => stone.subject) == [:thing(1)]
+}
