@@ -98,7 +98,7 @@ pub fn draw_parkland(brush: Brush, level: F64, color: Color, size: F64, edit dic
 }
 
 // The origin is its front doorstep.
-pub fn draw_house(brush: Brush, hour: Hour) {
+fn draw_house(brush: Brush, hour: Hour) {
   walls = mix(hour.horizon, hour.trees, 0.44)
   brush.glow(point(0, -50), 210, gold, hour.dark * 0.35)
   brush.fill(
@@ -113,19 +113,4 @@ pub fn draw_house(brush: Brush, hour: Hour) {
   }
 
   brush.disc(point(0, -108), 9, mix(hour.horizon, gold, hour.dark * 0.7))
-}
-
-// The boughs overhead, from which leaves or apples fall.
-pub fn draw_boughs(brush: Brush, left: F64, right: F64, colors: [Color]) {
-  var dice = Dice(11)
-  for layer, color in colors {
-    for x in spaced(left, right, 9) {
-      share = (x - left) / (right - left)
-      depth = 4.0 * share * (1.0 - share) * (95.0 - F64(layer) * 22.0)
-      spot = point(x, dice.between(depth * 0.2, depth) - 18.0)
-      angle = dice.between(0.3, 2.8)
-      if layer == 0 { brush.disc(point(x, depth - 75.0), 52, color) }
-      brush.at(spot, angle: angle, () => brush.fill("M0 0Q18-17 44 0Q18 17 0 0Z", color))
-    }
-  }
 }

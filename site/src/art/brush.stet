@@ -13,6 +13,10 @@ pub const gold = 0xffd257
 
 const typeface = "Georgia, 'Liberation Serif', serif"
 
+// The pits and cracks in anything that's stone.
+const weathering = "M-30-8h1M-22 6h1M-12-11h1M-7 12h1M9-15h1M13 9h1M22 2h1M31-9h1M37-17h1M5 22h1"
+  + "M-8-22h1M-19-20l3 9l-4 4l3 6M24 22l-4-8l3-5"
+
 pub data Brush {
   pen: CanvasRenderingContext2D,
   is_stone: Bool = false,
@@ -57,6 +61,7 @@ pub fn Brush.line(self, path: Str, color: Color, width: F64) {
 // Fills a path and outlines it.
 pub fn Brush.shape(self, path: Str, color: Color) {
   @fill(path, color)
+  if @is_stone { @inside(path, () => @line(weathering, ink, 1.4)) }
   @set_line(css(ink), 2)
   @pen.stroke(Path2D(path))
 }

@@ -1,10 +1,12 @@
 // The way out of each garden, and the flower that he can pick on his way there.
 import ../rules/geometry { Point, heading, point }
 import ../rules/world { World }
-import ./brush { Brush, Color, gold, ink, oval, white }
+import ./brush { Brush, Color, gold, ink, oval }
 
 // The flowers' colors, in the order of their gardens.
 pub const petals = [0xff7eb0, 0xffffff, 0xff8a3c, 0x7fb4ff, 0xfff06a, 0xff5a5f, 0xc79bff, 0x7ff0dc]
+
+const iron = 0x6f6890
 
 // `openness` runs from 0 when it's shut to 1 when it's wide open.
 pub fn draw(brush: Brush, openness: F64) {
@@ -14,10 +16,10 @@ pub fn draw(brush: Brush, openness: F64) {
     brush.at(Point {}, is_flipped: is_flipped, () => {
       gap = 12.0 - 9.5 * openness
       for bar in 1..=3 {
-        brush.line("M{gap * F64(bar) - 37.0}-3V{-80 - bar * 7}", 0x3c3550, 3.5)
+        brush.line("M{gap * F64(bar) - 37.0}-3V{-80 - bar * 7}", iron, 3.5)
       }
 
-      brush.line("M-37-18h{gap * 3.0}M-37-72h{gap * 3.0}", 0x3c3550, 3.5)
+      brush.line("M-37-18h{gap * 3.0}M-37-72h{gap * 3.0}", iron, 3.5)
     })
   }
 
@@ -54,8 +56,8 @@ pub fn draw_ropes(brush: Brush, world: World) {
     hand = world.pose(id).bounds.center() + point(0, 14)
     is_slack = world.stones.has(:thing(id))
     sag = (hand + latch) / 2.0 + point(0, if is_slack { 150.0 } else { 14.0 })
-    brush.faded(if is_slack { 0.25 } else { 0.55 }, () => {
-      brush.line("M{hand.x} {hand.y}Q{sag.x} {sag.y} {latch.x} {latch.y}", 0xd9a066, 1.5)
+    brush.faded(if is_slack { 0.35 } else { 0.85 }, () => {
+      brush.line("M{hand.x} {hand.y}Q{sag.x} {sag.y} {latch.x} {latch.y}", 0xe8413c, 2)
     })
   }
 }

@@ -9,7 +9,9 @@ const frames = 0xff4f93
 
 // `lowered` is how far down his nose the sunglasses are, from 0 to 1.
 pub fn draw(brush: Brush, him: Basilisk, lowered: F64) {
-  draw_body(brush, spine_of(him))
+  // His chest swells away from his tail, whichever way his head is turned.
+  lean = ((him.position.x - him.tail.links[2].x) / 14.0).clamp(-1, 1)
+  draw_body(brush, smoothed(spine_of(him, lean)), lean)
   faces_left = him.look.x < 0.0
   brush.at(him.position - point(0, 35), is_flipped: faces_left, () => {
     brush.shape("M4 0L-8-6V7ZM4 0L16-6V7Z", 0xe8413c)
@@ -22,14 +24,26 @@ pub fn draw(brush: Brush, him: Basilisk, lowered: F64) {
 }
 
 // The middle and the radius of his body, at steps from the tip of his tail up to his chin.
-fn spine_of(him: Basilisk) -> List<(Point, F64)> {
-  lean = ((him.position.x - him.tail.links[2].x) / 14.0).clamp(-1, 1)
+fn spine_of(him: Basilisk, lean: F64) -> List<(Point, F64)> {
   neck = [(7.0, 16.0), (10.0, 23.0), (7.0, 31.0), (1.0, 39.0), (-3.0, 50.0)]
   him.tail.coils().reversed()
     + neck.map(((x, rise)) => (him.position + point(x * lean, -rise), 12.3 - rise * 0.07))
 }
 
-fn draw_body(brush: Brush, spine: [(Point, F64)]) {
+// Cuts every corner of the spine, which doubles its steps and smooths his outline.
+fn smoothed(spine: [(Point, F64)]) -> List<(Point, F64)> {
+  var finer: List<(Point, F64)> = [spine[0]]
+  for i in 1..spine.size {
+    ((from, thin), (to, thick)) = (spine[i - 1], spine[i])
+    for share in [0.25, 0.75] {
+      finer.push((from + (to - from) * share, thin + (thick - thin) * share))
+    }
+  }
+
+  finer
+}
+
+fn draw_body(brush: Brush, spine: [(Point, F64)], lean: F64) {
   for i in 1..spine.size {
     brush.segment(spine[i - 1].0, spine[i].0, ink, spine[i].1 * 2.0 + 4.0)
   }
@@ -39,13 +53,13 @@ fn draw_body(brush: Brush, spine: [(Point, F64)]) {
   }
 
   for i in 1..spine.size {
-    lift = point(0, spine[i].1 * 0.22)
-    brush.segment(spine[i - 1].0 - lift, spine[i].0 - lift, scales, spine[i].1 * 1.6)
+    back = point(-lean * 0.12, -0.17) * spine[i].1
+    brush.segment(spine[i - 1].0 + back, spine[i].0 + back, scales, spine[i].1 * 1.64)
   }
 
-  for i in 2..spine.size - 3 by 2 {
+  for i in 5..spine.size - 6 by 4 {
     (center, radius) = spine[i]
-    brush.disc(center - point(0, radius * 0.45), radius * 0.32, 0x1b8a70)
+    brush.disc(center - point(0, radius * 0.35), radius * 0.32, 0x1b8a70)
   }
 }
 

@@ -16,6 +16,7 @@ import ./gate
 import ./hero
 import ./mirrors
 import ./scenery
+import ./trimmings
 
 // What never moves has thousands of shapes, so it's painted once for each garden.
 pub type Layers { hour: Hour, behind: HTMLCanvasElement, in_front: HTMLCanvasElement }
@@ -35,13 +36,7 @@ pub fn Layers.new(garden: Garden, hour: Hour, pixels: Int) -> Layers {
   (behind, in_front) = (document.create_element("canvas"), document.create_element("canvas"))
   far = fit(behind, pixels)
   backdrop.draw(far, hour)
-  boughs = backdrop.dimmed(far, hour)
-  if garden.things.any(thing => thing.kind == :leaf) {
-    backdrop.draw_boughs(boughs, 330, 960, [0xa8492f, 0xd9722f, 0xf2a93b])
-  } else if garden.things.any(thing => thing.kind == :apple) {
-    backdrop.draw_boughs(boughs, 230, 790, [0x24523e, 0x3a7a48, 0x62a551])
-  }
-
+  trimmings.draw(far, garden, hour)
   scenery.draw(backdrop.dimmed(fit(in_front, pixels), hour), garden)
   Layers { hour, behind, in_front }
 }
@@ -65,7 +60,7 @@ pub fn draw_garden(brush: Brush, layers: Layers, walk: Journey, effects: Effects
 // Before he sets off, he poses close up, and now and then peers over his sunglasses.
 pub fn draw_portrait(brush: Brush, him: Basilisk, seconds: F64) {
   lowered = ((seconds * 1.3).sin() * 6.0 - 4.0).clamp(0, 1)
-  brush.at(point(310, 594), scale: 3.4, () => {
+  brush.at(point(350, 592), scale: 3, () => {
     hero.draw(brush, Basilisk { ..Basilisk(point(0, 0)), look: him.look }, lowered)
   })
 }

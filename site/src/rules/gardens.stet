@@ -33,7 +33,7 @@ const lily_pond = Garden {
 
 const butterfly_terrace = Garden {
   name: "The Butterfly Terrace",
-  hint: "Stone lasts six seconds, and the butterflies won't remember a thing. Build a staircase.",
+  hint: "Stone lasts six seconds. Build a staircase. That flower would make a nice present, too.",
   start: point(150, 620),
   gate: point(1190, 320),
   flower: point(690, 110),
@@ -104,7 +104,7 @@ const orchard = Garden {
 
 const long_water = Garden {
   name: "The Long Water",
-  hint: "Three stones won't span it, so keep moving. And don't look straight down.",
+  hint: "Catch each koi near the top of its leap, and keep moving. Mind your own reflection.",
   start: point(125, 540),
   gate: point(1200, 540),
   flower: point(930, 190),

@@ -30,13 +30,14 @@ pub fn Tail.follow(edit self, root: Point, terrain: Terrain) {
 }
 
 // The middle and the radius of his body at each link. Its humps stay where they are on the ground
-// while he slides through them, as a snake's bends do.
+// while he slides through them, as a snake's bends do, and whatever dangles curls.
 pub fn Tail.coils(self) -> List<(Point, F64)> {
   List.filled_by(@links.size, i => {
     along = F64(i) / F64(link_count)
     radius = 11.5 - 9.5 * along * along.sqrt()
     hump = (1.0 + (@links[i].x / 9.5).sin()) * min(F64(i) * 1.3, 5.5)
-    (@links[i] - point(0, radius + hump), radius)
+    curl = ((@links[i].y - @links[0].y) / 11.0).sin() * 6.0
+    (@links[i] + point(curl, -radius - hump), radius)
   })
 }
 
