@@ -13,7 +13,13 @@ const most_nudges = 24
 pub fn steadied(world: World, pointer: Point) -> Point {
   (eye, scene) = (world.him.eye(), world.garden.scene(world.ages, world.him))
   offset = pointer - eye
-  for count in 0..=most_nudges {
+
+  // There's no help if he's already looking at something, even if that's himself.
+  if gaze.follow(Ray { origin: eye, direction: offset.unit() }, scene).target is not none {
+    return pointer
+  }
+
+  for count in 1..=most_nudges {
     for side in [1.0, -1.0] {
       sight = Ray { origin: eye, direction: heading(offset.angle() + side * nudge * F64(count)) }
       if gaze.follow(sight, scene).target is some(:thing(_)) { return sight.at(offset.length()) }

@@ -23,3 +23,9 @@ test "he looks just where he's told to when nothing is near, even at himself" {
   expect steadied(world, point(900, 650)) == point(900, 650)
   expect target_of(world, steadied(world, point(900, 115))) == Subject.basilisk
 }
+
+test "an apple that's nearly in view doesn't save him from the middle of an urn" {
+  var world = World(gardens.all[4])
+  for _ in 0..80 { world.step(Wish {}) }
+  expect target_of(world, steadied(world, point(1010, 542))) == Subject.basilisk
+}
