@@ -55,3 +55,20 @@ test "the gaze is drawn bouncing off the pond for as long as the button is held"
   wait(100ms)
   expect color_at(tab, 865, 581).r < 255
 }
+
+test "the dotted line turns red when it would come back to him" {
+  tab = player.start_in_garden(5)
+  (y, is_dangerous) = each((542.0, true), (500.0, false))
+  aim_at(tab, 1010, y)
+  wait(100ms)
+  along = List.filled_by(7, i => 230.0 + 2.0 * F64(i))
+  has_red = along.any(x => color_at(tab, x, 542.0 + (y - 542.0) * (x - 150.0) / 860.0).g < 80)
+  expect has_red == is_dangerous
+}
+
+test "a gate has a red padlock only where a gnome is awake" {
+  (number, ground, is_locked) = each((3, 600.0, false), (4, 430.0, true))
+  tab = player.start_in_garden(number)
+  wait(300ms)
+  expect (color_at(tab, 1195, ground - 40.0).g == 0x41) == is_locked
+}

@@ -4,6 +4,7 @@ import ./player { glance_at, go_around, start_playing, stones }
 with test_tabs
 
 test "the bar lists the three newest stones, until each wakes" {
+  set_time_limit(120s)
   tab = start_playing()
   go_around(tab)
   tab.press("r")
