@@ -87,7 +87,7 @@ canvas {
 .title-card {
   position: absolute;
   top: 50%;
-  right: 4%;
+  right: 2.5%;
   display: grid;
   gap: 18px;
   width: 450px;

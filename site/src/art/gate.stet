@@ -2,6 +2,7 @@
 import ../rules/geometry { Point, heading, point }
 import ../rules/world { World }
 import ./brush { Brush, Color, gold, ink, oval }
+import ./dice { spaced }
 
 // The flowers' colors, in the order of their gardens.
 pub const petals = [0xff7eb0, 0xffffff, 0xff8a3c, 0x7fb4ff, 0xfff06a, 0xff5a5f, 0xc79bff, 0x7ff0dc]
@@ -55,10 +56,19 @@ pub fn draw_ropes(brush: Brush, world: World) {
     if thing.kind != :gnome { continue }
     hand = world.pose(id).bounds.center() + point(0, 14)
     is_slack = world.stones.has(:thing(id))
-    sag = (hand + latch) / 2.0 + point(0, if is_slack { 150.0 } else { 14.0 })
-    brush.faded(if is_slack { 0.35 } else { 0.85 }, () => {
-      brush.line("M{hand.x} {hand.y}Q{sag.x} {sag.y} {latch.x} {latch.y}", 0xe8413c, 2)
+    brush.faded(if is_slack { 0.35 } else { 0.75 }, () => {
+      draw_rope(brush, hand, latch, if is_slack { 90.0 } else { 22.0 })
     })
+  }
+}
+
+// It's hung with pennants, so that it can't be mistaken for a gaze.
+fn draw_rope(brush: Brush, from: Point, to: Point, sag: F64) {
+  pull = (from + to) / 2.0 + point(0, sag * 2.0)
+  brush.line("M{from.x} {from.y}Q{pull.x} {pull.y} {to.x} {to.y}", 0x9a6a48, 2)
+  for share in spaced(0, 1, 46.0 / (to - from).length()) {
+    knot = from + (to - from) * share + point(0, sag * 4.0 * share * (1.0 - share))
+    brush.fill("M{knot.x - 5.0} {knot.y}h10l-5 12Z", 0xe8413c)
   }
 }
 
