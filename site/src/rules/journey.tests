@@ -32,6 +32,15 @@ test "a soaking puts him back at the start, where he waits a moment" {
   expect run(edit journey, 20, wish: Wish { springs: true }) == [:sprang]
 }
 
+test "a basilisk who's petrified as he hits the water isn't fished out until he wakes" {
+  var journey = Journey(Progress {})
+  journey.world.him = Basilisk(point(640, 645))
+  expect journey.step(Wish { aim: point(640, 700), lowers_shades: true }) == [:petrified(:basilisk)]
+  expect run(edit journey, 1199) == []
+  _ = run(edit journey, 1)
+  expect journey.progress.tumbles == 1 and journey.progress.catalog() == ["a self-portrait"]
+}
+
 test "a flower is picked once, and is kept if the garden is started again" {
   var journey = Journey(Progress {})
   journey.world.him = Basilisk(point(640, 300))
