@@ -53,6 +53,7 @@ spec fn is_reflection(before: Leg, after: Leg) -> Bool {
 // Follows the basilisk's line of sight from mirror to mirror.
 pub fn follow(sight: Ray, scene: [Obstacle]) -> Gaze {
   claim result.legs.size >= 1 and identical(result.legs[0].ray, sight)
+  claim result.legs[0].source == Role.subject(:basilisk)
 
   // It never passes through anything, and it turns only where a mirror reflects it.
   claim every leg in result.legs { stops_at_first(leg, scene) }

@@ -70,6 +70,16 @@ pub fn World.step(edit self, wish: Wish) {
     if @gaze().target is some(subject) { @stones.has(subject) }
   }
 
+  // A stone wakes early only if it's the oldest of three, and he has lowered his shades.
+  claim @stones.now == (old @stones).now + 1
+  claim every place in 0..(old @stones).queue.size {
+    stone = (old @stones).queue[place]
+    makes_room = place == 0 and (old @stones).queue.size == 3 and wish.lowers_shades
+    @stones.queue.has(stone)
+      or stone.wakes_at == @stones.now
+      or (makes_room and @stones.queue.size == 3)
+  }
+
   is_awake = not @stones.has(:basilisk)
   @ages = aged(@ages, @stones)
   if is_awake { @him.step(wish, @garden.terrain(@ages, @stones)) }
