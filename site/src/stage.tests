@@ -1,0 +1,32 @@
+// What the blaze shows, frame by frame.
+import test_tabs { wait }
+import ./player { aim_at, color_at, start_in_garden, stones }
+
+with test_tabs
+
+test "the glance that caught him lingers in red, while the apples fall through it" {
+  set_time_limit(120s)
+  tab = start_in_garden(5)
+
+  // These are on the edge of the beam, before the first apple and at the urn's belly.
+  spots = [300.0, 930.0]
+  backdrop = spots.map(x => color_at(tab, x, 544.5))
+  aim_at(tab, 1010, 542)
+  tab.pointer_down()
+  tab.pointer_up()
+  for _ in 0..24 {
+    wait(50ms)
+    expect stones(tab) == ["himself"]
+    for i, x in spots {
+      color = color_at(tab, x, 544.5)
+      expect color.r > backdrop[i].r and color.g < backdrop[i].g
+    }
+  }
+
+  wait(50ms)
+  expect spots.map(x => color_at(tab, x, 544.5)) == backdrop
+  wait(750ms)
+  expect stones(tab) == ["himself"]
+  wait(50ms)
+  expect stones(tab) == []
+}
