@@ -8,15 +8,13 @@ import ./brush { Brush, gold, ink, oval, white }
 const danger = 0xff3d55
 
 pub fn draw(brush: Brush, world: World, seconds: F64) {
-  gaze = world.gaze()
+  blaze = world.blaze() else return draw_dots(brush, world.gaze(), seconds)
 
   // When he has caught himself, the gaze lingers to show how it happened.
   if world.stones.share_left(:basilisk) is some(share) {
-    brush.faded(share * 2.0 - 0.8, () => draw_blaze(brush, gaze, seconds))
-  } else if world.him.are_shades_down {
-    draw_blaze(brush, gaze, seconds)
+    brush.faded(share * 2.0 - 0.8, () => draw_blaze(brush, blaze, seconds))
   } else {
-    draw_dots(brush, gaze, seconds)
+    draw_blaze(brush, blaze, seconds)
   }
 }
 

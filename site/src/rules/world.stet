@@ -21,6 +21,14 @@ pub fn World.new(garden: Garden) -> World {
 // Where he's looking. It's the same with his shades up, when it does no harm.
 pub fn World.gaze(self) -> Gaze { @garden.gaze_of(@him, @ages) }
 
+// The gaze that's drawn blazing, if any.
+pub fn World.blaze(self) -> Gaze? {
+  // It never ends on anything that's awake.
+  claim if result is some(shown) and shown.target is some(subject) { @stones.has(subject) }
+
+  if @stones.has(:basilisk) or @him.are_shades_down { @gaze() } else { none }
+}
+
 pub fn World.pose(self, id: Int) -> Pose { @garden.things[id].pose(@ages[id]) }
 pub fn World.mishap(self) -> Mishap? { @garden.mishap_at(@him.position) }
 pub fn World.is_gate_open(self) -> Bool { @garden.is_gate_open(@stones) }
@@ -68,6 +76,17 @@ pub fn World.step(edit self, wish: Wish) {
 
   claim if wish.lowers_shades and not (old @stones).has(:basilisk) {
     if @gaze().target is some(subject) { @stones.has(subject) }
+  }
+
+  // The glance that makes a stone is seen, and one that catches him stays just as it was.
+  claim every subject: Subject {
+    if @stones.has(subject) and not (old @stones).has(subject) {
+      identical(@blaze(), some(@gaze()))
+    }
+  }
+
+  claim if (old @stones).has(:basilisk) and @stones.has(:basilisk) {
+    identical(@blaze(), old @blaze())
   }
 
   // A stone wakes early only if it's the oldest of three, and he has lowered his shades.

@@ -68,6 +68,15 @@ test "his own reflection stops him in mid-spring, and he finishes the spring whe
   expect world.him.position.y.is_near(470, 1) and world.is_at_flower()
 }
 
+test "nothing blazes on the tick when he wakes, though his shades are still down" {
+  var world = world_with([])
+  world.step(Wish { aim: point(100, 450), lowers_shades: true })
+  run(edit world, 1199)
+  expect world.blaze() is not none
+  run(edit world, 1)
+  expect world.him.are_shades_down and world.blaze() is none
+}
+
 test "the gate is open only while every gnome is stone" {
   gnomes = [600.0, 200.0].map(x => {
     Thing { kind: :gnome, motion: :pace(point(x, 200), point(x, 200)), period: 1 }
