@@ -29,6 +29,8 @@ A dotted line shows where he's looking. It's gold when it ends on something that
 
 **Everything resumes with the motion it had before.** A thing's place and speed depend only on how long it has been awake. It's proved that a tick of a garden leaves that count alone for a stone, and adds one for anything else. It's also proved that such a tick changes nothing about the basilisk while he's stone, including his speed. The paths themselves, and that a statue isn't sent back to the start, are only tested.
 
+**A blazing beam is never drawn ending on a thing that's awake.** When he catches his reflection, the beam that lingers is the glance that caught him: red, from his eye by each mirror and back, and unchanged until it fades. Things that pass through it are left alone. It's proved that the gaze that's chosen to blaze never ends on anything awake, him included, and that on the tick when he or a thing turns to stone, it's the glance that did it. It's also proved that no tick of a garden changes the blaze while he stays stone. Painting it, with its color and its fading, is only tested.
+
 Everything else is only tested: running and landing, gates, flowers, the picture, saving and the controls. A robot in the tests crosses each garden and picks its flower, which shows that it can be done but not how hard it is. No test listens to the sounds.
 
 ## Where the brief was silent

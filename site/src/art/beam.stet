@@ -10,7 +10,7 @@ const danger = 0xff3d55
 pub fn draw(brush: Brush, world: World, seconds: F64) {
   blaze = world.blaze() else return draw_dots(brush, world.gaze(), seconds)
 
-  // When he has caught himself, the gaze lingers to show how it happened.
+  // When he has caught himself, that glance lingers to show how it happened.
   if world.stones.share_left(:basilisk) is some(share) {
     brush.faded(share * 2.0 - 0.8, () => draw_blaze(brush, blaze, seconds))
   } else {

@@ -12,6 +12,8 @@ pub data World {
   // How many ticks each of the garden's things has been awake for.
   ages: List<Int>,
   stones: Stones = Stones(),
+  // The latest glance that struck anything, as it was at that moment.
+  last_strike: Gaze? = none,
 }
 
 pub fn World.new(garden: Garden) -> World {
@@ -26,7 +28,16 @@ pub fn World.blaze(self) -> Gaze? {
   // It never ends on anything that's awake.
   claim if result is some(shown) and shown.target is some(subject) { @stones.has(subject) }
 
-  if @stones.has(:basilisk) or @him.are_shades_down { @gaze() } else { none }
+  if @stones.has(:basilisk) {
+    return if @last_strike?.target == Subject.basilisk { @last_strike } else { none }
+  }
+
+  if @him.are_shades_down { @unless_awake(@gaze()) } else { none }
+}
+
+// The glance, or none if what it ends on is awake.
+fn World.unless_awake(self, glance: Gaze) -> Gaze? {
+  if glance.target is some(subject) and not @stones.has(subject) { none } else { glance }
 }
 
 pub fn World.pose(self, id: Int) -> Pose { @garden.things[id].pose(@ages[id]) }
@@ -103,8 +114,11 @@ pub fn World.step(edit self, wish: Wish) {
   @ages = aged(@ages, @stones)
   if is_awake { @him.step(wish, @garden.terrain(@ages, @stones)) }
   @stones.tick()
-  if is_awake and wish.lowers_shades and @gaze().target is some(subject) {
+  if is_awake and wish.lowers_shades {
+    glance = @gaze()
+    subject = glance.target else return
     @stones.petrify(subject)
+    @last_strike = glance
   }
 }
 
