@@ -34,6 +34,14 @@ pub fn aim_at(tab: BrowserTab, x: F64, y: F64) {
   tab.point_at(garden, x * scale, y * scale)
 }
 
+// Points at the Lily Pond's snail until the garden has been played for this long.
+pub fn watch_snail_until(time: Duration) -> BrowserTab {
+  tab = start_playing()
+  aim_at(tab, 960, 573)
+  wait(time - 100ms)
+  tab
+}
+
 pub fn glance_at(tab: BrowserTab, x: F64, y: F64) {
   aim_at(tab, x, y)
   tab.pointer_down()

@@ -1,8 +1,23 @@
 // What the blaze shows, frame by frame.
 import test_tabs { wait }
-import ./player { aim_at, color_at, start_in_garden, stones }
+import ./player { aim_at, color_at, start_in_garden, stones, watch_snail_until }
 
 with test_tabs
+
+test "a short click blazes all the way to the snail in every frame, though a leaf comes between" {
+  (frames_held, frames_seen) = each((0, 2), (4, 4))
+  tab = watch_snail_until(1350ms)
+  tab.pointer_down()
+  for frame in 0..6 {
+    if frame == frames_held { tab.pointer_up() }
+    wait(50ms)
+
+    // These are on the beam, on either side of the leaf.
+    for (x, y) in [(300.0, 537.9), (900.0, 569.8)] {
+      expect (color_at(tab, x, y).b == 255) == (frame < frames_seen)
+    }
+  }
+}
 
 test "the glance that caught him lingers in red, while the apples fall through it" {
   set_time_limit(120s)

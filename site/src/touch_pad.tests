@@ -30,6 +30,16 @@ test "one finger runs while another aims, and he glances only when that's lifted
   expect stones(tab) == ["snail"] and is_he_at(tab, 320, 590)
 }
 
+test "a lifted finger petrifies only the snail, however long it was down" {
+  tab = start_on_touch_screen(1280, 800)
+  scale = scale_of(tab, garden)
+  tab.finger_down(garden, 960.0 * scale, 573.0 * scale)
+  wait(1250ms)
+  tab.finger_up()
+  wait(650ms)
+  expect stones(tab) == ["snail"]
+}
+
 test "a touch that's interrupted stops him, and petrifies nothing" {
   tab = start_on_touch_screen(1280, 800)
   scale = scale_of(tab, garden)

@@ -1,0 +1,63 @@
+// How many stones a press makes. In the Lily Pond, a leaf falls through his view of the snail from
+// 1.43 to 1.8 seconds in.
+import test_tabs { wait }
+import ./player { aim_at, glance_at, start_in_garden, stones, watch_snail_until }
+
+with test_tabs
+
+test "a short click petrifies the snail, and not the leaf that falls into the gaze" {
+  tab = watch_snail_until(1350ms)
+  time = each(0ms, 200ms, 249ms)
+  tab.pointer_down()
+  wait(time)
+  tab.pointer_up()
+  wait(650ms - time)
+  expect stones(tab) == ["snail"]
+}
+
+test "a tap of S or ↓ petrifies only the snail" {
+  tab = watch_snail_until(1350ms)
+  tab.press(each("s", "down"))
+  wait(650ms)
+  expect stones(tab) == ["snail"]
+}
+
+test "a short press spares him too, even one that began while the game ran fast" {
+  set_time_limit(120s)
+  tab = start_in_garden(5)
+  glance_at(tab, 1010, 542)
+  wait(1700ms)
+  expect stones(tab) == ["himself"]
+
+  // An apple is here as he wakes.
+  aim_at(tab, 520, 273)
+  tab.key_down("s")
+  wait(150ms)
+  aim_at(tab, 1010, 542)
+  wait(90ms)
+  expect stones(tab) == ["apple"]
+  wait(20ms)
+  expect stones(tab) == ["apple", "himself"]
+}
+
+test "a press that's held sweeps, from a quarter of a second after it began" {
+  (from, until) = each((500ms, 2s), (1350ms, 1650ms))
+  tab = watch_snail_until(from)
+  tab.pointer_down()
+  wait(240ms)
+  expect stones(tab) == ["snail"]
+  wait(until - from - 240ms)
+  expect stones(tab) == ["snail", "leaf"]
+}
+
+test "a second click counts afresh, however soon it comes" {
+  tab = watch_snail_until(1350ms)
+  gap = each(200ms, 50ms, 0ms)
+  for pause in [gap, 650ms - gap] {
+    tab.pointer_down()
+    tab.pointer_up()
+    wait(pause)
+  }
+
+  expect stones(tab) == ["snail", "leaf"]
+}
