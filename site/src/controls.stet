@@ -1,6 +1,7 @@
 // Turns the keys and the pointer into what the player wishes for.
 import ./rules/basilisk { Stride, Wish }
 import ./rules/geometry { Point, point }
+import ./rules/presses { Presses, tap_ticks }
 import ./rules/terrain { garden_width }
 
 pub type Control = left | right | spring | shades
@@ -14,42 +15,40 @@ table control_for(code: Str) -> Control? {
   else                           => none
 }
 
-// A press counts for at least this many ticks. So a tap between two frames isn't lost, and nor is
-// a spring that's asked for just before he lands.
-const tap_ticks = 24
-
-// What's being held, by the name of the key or the button that holds it.
+// What's being held to move him, by the name of the key or the button that holds it.
 var held = Map<Text, Control>()
 var spring_ticks = 0
-var glance_ticks = 0
+var glances = Presses()
 
 pub var pointer = point(560, 400)
 
-pub fn hold(holder: Str, control: Control) {
+pub fn hold(holder: Str, control: Control, now: F64) {
+  if control == :shades { return @glances.hold(holder, now) }
   @held[holder] = control
   if control == :spring { @spring_ticks = tap_ticks }
-  if control == :shades { @glance_ticks = tap_ticks }
 }
 
-pub fn release(holder: Str) { @held.retain((other, _) => other != holder) }
+pub fn release(holder: Str) {
+  @held.retain((other, _) => other != holder)
+  @glances.release(holder)
+}
 
 pub fn release_all() {
   @held = Map<Text, Control>()
   @spring_ticks = 0
-  @glance_ticks = 0
+  raise_shades()
 }
 
 // It takes a new press to lower them again.
-pub fn raise_shades() {
-  @held.retain((_, control) => control != :shades)
-  @glance_ticks = 0
-}
+pub fn raise_shades() { @glances = Presses() }
+
+pub fn count_stone() { @glances.count_stone() }
 
 pub fn press_key(event: KeyEvent) {
   if event.ctrl or event.meta or event.alt { return }
   control = control_for(event.code) else return
   event.prevent_default()
-  if not event.repeat { hold(event.code, control) }
+  if not event.repeat { hold(event.code, control, event.time_stamp) }
 }
 
 pub fn move_pointer(event: PointerEvent) {
@@ -58,13 +57,13 @@ pub fn move_pointer(event: PointerEvent) {
 
 pub fn press_pointer(event: PointerEvent) {
   move_pointer(event)
-  if event.button == 0 and not event.touch { hold("pointer", :shades) }
+  if event.button == 0 and not event.touch { hold("pointer", :shades, event.time_stamp) }
 }
 
 // A finger can't hover, so it aims while it's down, and he glances when it's lifted.
 pub fn lift_pointer(event: PointerEvent) {
   release("pointer")
-  if event.touch { @glance_ticks = tap_ticks }
+  if event.touch { @glances.tap(event.time_stamp) }
 }
 
 // If both directions are held, the later one wins.
@@ -76,16 +75,16 @@ fn stride() -> Stride {
   }
 }
 
-// Call this once for each tick.
-pub fn next_wish(aim: Point) -> Wish {
+// Call this once for each tick, with the time of its frame.
+pub fn next_wish(aim: Point, now: F64) -> Wish {
+  @glances.tick(now)
   wish = Wish {
     stride: stride(),
     springs: @spring_ticks > 0,
     aim,
-    lowers_shades: @glance_ticks > 0 or @held.any((_, control) => control == :shades),
+    lowers_shades: @glances.lower_shades(),
   }
 
   @spring_ticks = max(@spring_ticks - 1, 0)
-  @glance_ticks = max(@glance_ticks - 1, 0)
   wish
 }

@@ -54,7 +54,8 @@ task pause_when_left {
   }
 }
 
-pub fn advance(seconds: F64) {
+// `now` is the frame's time, on the clock that stamps the player's presses.
+pub fn advance(seconds: F64, now: F64) {
   @flourishes.advance(seconds, @walk.world)
   speed = if @walk.world.stones.has(:basilisk) { statue_speedup } else { 1.0 }
   @ticks_owed += seconds * speed * F64(ticks_a_second)
@@ -63,7 +64,7 @@ pub fn advance(seconds: F64) {
     match @phase {
       :title => @walk.world.step(Wish { aim: controls.pointer })
       :playing => {
-        wish = controls.next_wish(aim.steadied(@walk.world, controls.pointer))
+        wish = controls.next_wish(aim.steadied(@walk.world, controls.pointer), now)
         for event in @walk.step(wish) { react_to(event) }
       }
       :paused | :arrived => {}
@@ -74,6 +75,7 @@ pub fn advance(seconds: F64) {
 fn react_to(event: Event) {
   @flourishes.show(event, @walk)
   sound.play(event)
+  if event is :petrified(_) { controls.count_stone() }
 
   // Otherwise he'd wake, still staring at himself, and turn straight back to stone.
   if event == :petrified(:basilisk) { controls.raise_shades() }

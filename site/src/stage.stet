@@ -31,7 +31,7 @@ fn animate(canvas: HTMLCanvasElement) {
       now = await Window.next_frame()
 
       // A hidden tab gets no frames, so a long gap counts as a short one.
-      game.advance(min(now - last_frame, 100.0) / 1000.0)
+      game.advance(min(now - last_frame, 100.0) / 1000.0, now)
       last_frame = now
     }
   }

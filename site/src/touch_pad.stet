@@ -13,7 +13,7 @@ pub view TouchPad() {
 view HeldButton(label: Str, control: Control, children: view()) {
   <button
     aria-label={label}
-    on.pointerdown={controls.hold(label, control)}
+    on.pointerdown={controls.hold(label, control, event.time_stamp)}
     on.pointerup={controls.release(label)}
     on.pointerleave={controls.release(label)}
     on.pointercancel={controls.release(label)}
