@@ -83,6 +83,7 @@ pub fn next_wish(aim: Point, now: F64) -> Wish {
     springs: @spring_ticks > 0,
     aim,
     lowers_shades: @glances.lower_shades(),
+    is_spent: @glances.are_spent(),
   }
 
   @spring_ticks = max(@spring_ticks - 1, 0)

@@ -19,6 +19,18 @@ test "a short click blazes all the way to the snail in every frame, though a lea
   }
 }
 
+test "a blaze that keeps to its stone still comes from his eye when he springs" {
+  tab = watch_snail_until(1350ms)
+  tab.pointer_down()
+  wait(50ms)
+
+  // He turns to a leaf, and rises by 58.
+  aim_at(tab, 783, 345)
+  tab.press("space")
+  wait(100ms)
+  expect stones(tab) == ["snail"] and color_at(tab, 300, 488.5).b == 255
+}
+
 test "the glance that caught him lingers in red, while the apples fall through it" {
   set_time_limit(120s)
   tab = start_in_garden(5)

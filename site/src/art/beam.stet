@@ -1,6 +1,7 @@
 // His line of sight. It's dotted while his shades are up, and blazes when they're down.
 import browser
 import ../rules/gaze { Gaze }
+import ../rules/geometry { Point }
 import ../rules/stones { Subject }
 import ../rules/world { World }
 import ./brush { Brush, gold, ink, oval, white }
@@ -12,19 +13,19 @@ pub fn draw(brush: Brush, world: World, seconds: F64) {
 
   // When he has caught himself, that glance lingers to show how it happened.
   if world.stones.share_left(:basilisk) is some(share) {
-    brush.faded(share * 2.0 - 0.8, () => draw_blaze(brush, blaze, seconds))
+    brush.faded(share * 2.0 - 0.8, () => draw_blaze(brush, world.him.eye(), blaze, seconds))
   } else {
-    draw_blaze(brush, blaze, seconds)
+    draw_blaze(brush, world.him.eye(), blaze, seconds)
   }
 }
 
-fn path_of(gaze: Gaze) -> Text {
-  start = gaze.legs[0].ray.origin
+fn path_of(start: Point, gaze: Gaze) -> Text {
   "M{start.x} {start.y}" + gaze.legs.map(leg => "L{leg.end().x} {leg.end().y}").join("")
 }
 
-fn draw_blaze(brush: Brush, gaze: Gaze, seconds: F64) {
-  (path, flicker) = (path_of(gaze), (seconds * 40.0).sin())
+// It starts from where his eye is now, since he may have moved since the glance.
+fn draw_blaze(brush: Brush, eye: Point, gaze: Gaze, seconds: F64) {
+  (path, flicker) = (path_of(eye, gaze), (seconds * 40.0).sin())
   color = if gaze.target == Subject.basilisk { danger } else { gold }
   brush.faded(0.25, () => brush.line(path, color, 17.0 + 2.0 * flicker))
   brush.line(path, color, 7)
@@ -42,7 +43,7 @@ fn draw_dots(brush: Brush, gaze: Gaze, seconds: F64) {
     some(:thing(_)) => gold
   }
 
-  path = path_of(gaze)
+  path = path_of(gaze.legs[0].ray.origin, gaze)
   brush.faded(if gaze.target is none { 0.65 } else { 1.0 }, () => {
     brush.pen.set_line_dash([0.1, 12.0])
     brush.pen.line_dash_offset = -seconds * 26.0

@@ -31,6 +31,8 @@ pub data Wish {
   springs: Bool = false,
   aim: Point = Point {},
   lowers_shades: Bool = false,
+  // A press that has made its stone keeps his shades down, but petrifies nothing more.
+  is_spent: Bool = false,
 }
 
 // His position is the middle of his underside.

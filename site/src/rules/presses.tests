@@ -37,7 +37,8 @@ test "a short press petrifies just the first thing that he sees, and blazes unti
       stone_in(careful.step(Wish { ..wish, lowers_shades: is_down and not has_made_stone }))
 
     presses.tick(1005.0 + 5.0 * F64(tick))
-    made = stone_in(walk.step(Wish { ..wish, lowers_shades: presses.lower_shades() }))
+    (lowers_shades, is_spent) = (presses.lower_shades(), presses.are_spent())
+    made = stone_in(walk.step(Wish { ..wish, lowers_shades, is_spent }))
     expect made == expected
     expect (walk.world.blaze() is not none) == (is_down or walk.world.stones.has(:basilisk))
     if made is not none {
@@ -45,4 +46,46 @@ test "a short press petrifies just the first thing that he sees, and blazes unti
       has_made_stone = true
     }
   }
+}
+
+// How many stones the presses make in these milliseconds, if he sees something new on every tick.
+fn stones_made(edit presses: Presses, from: Int, to: Int) -> Int {
+  var count = 0
+  for now in from..to by 5 {
+    presses.tick(F64(now))
+    if presses.are_spent() { continue }
+    presses.count_stone()
+    count += 1
+  }
+
+  count
+}
+
+test "a press sweeps from a quarter of a second until it's let go, and a tap doesn't stop it" {
+  var presses = Presses()
+  presses.hold("KeyS", 1000)
+  expect stones_made(edit presses, 1000, 1250) == 1
+  expect stones_made(edit presses, 1250, 1300) == 10
+  presses.tap(1300)
+  expect stones_made(edit presses, 1300, 1350) == 10
+  presses.release("KeyS")
+  expect stones_made(edit presses, 1350, 2000) == 0
+}
+
+test "two short presses that overlap make a stone each, and don't add up to a long one" {
+  var presses = Presses()
+  presses.hold("KeyS", 1000)
+  expect stones_made(edit presses, 1000, 1200) == 1
+  presses.hold("pointer", 1200)
+  presses.release("KeyS")
+  expect stones_made(edit presses, 1200, 1450) == 1
+}
+
+test "a tap that catches nothing doesn't leave its stone to a press that has had one" {
+  var presses = Presses()
+  presses.hold("KeyS", 1000)
+  expect stones_made(edit presses, 1000, 1050) == 1
+  presses.tap(1050)
+  for now in 1050..1170 by 5 { presses.tick(F64(now)) }
+  expect stones_made(edit presses, 1170, 1250) == 0
 }

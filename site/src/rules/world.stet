@@ -32,7 +32,11 @@ pub fn World.blaze(self) -> Gaze? {
     return if @last_strike?.target == Subject.basilisk { @last_strike } else { none }
   }
 
-  if @him.are_shades_down { @unless_awake(@gaze()) } else { none }
+  if not @him.are_shades_down { return none }
+  if @unless_awake(@gaze()) is some(current) { return current }
+
+  // A spent press leaves what he now sees awake, so the blaze stays on the stone that it made.
+  @unless_awake(try @last_strike)
 }
 
 // The glance, or none if what it ends on is awake.
@@ -78,15 +82,20 @@ pub fn World.step(edit self, wish: Wish) {
   // While he's stone, he keeps his place and his speed, whatever the player presses.
   claim if (old @stones).has(:basilisk) { identical(@him, old @him) }
 
-  // Nothing turns to stone but what the gaze ends on, and then only if his shades are down.
+  // Nothing turns to stone but what the gaze ends on, and then only for a press that isn't spent.
   claim every subject: Subject {
     if @stones.has(subject) and not (old @stones).has(subject) {
-      wish.lowers_shades and @gaze().target == subject
+      wish.lowers_shades and not wish.is_spent and @gaze().target == subject
     }
   }
 
-  claim if wish.lowers_shades and not (old @stones).has(:basilisk) {
+  claim if wish.lowers_shades and not wish.is_spent and not (old @stones).has(:basilisk) {
     if @gaze().target is some(subject) { @stones.has(subject) }
+  }
+
+  // A spent press doesn't even renew a stone that wakes as he looks at it.
+  claim if wish.is_spent {
+    every stone in @stones.queue { (old @stones).queue.has(stone) }
   }
 
   // The glance that makes a stone is seen, and one that catches him stays just as it was.
@@ -100,21 +109,21 @@ pub fn World.step(edit self, wish: Wish) {
     identical(@blaze(), old @blaze())
   }
 
-  // A stone wakes early only if it's the oldest of three, and he has lowered his shades.
+  // A stone wakes early only if it's the oldest of three, and a press may make another.
   claim @stones.now == (old @stones).now + 1
   claim every place in 0..(old @stones).queue.size {
     stone = (old @stones).queue[place]
     makes_room = place == 0 and (old @stones).queue.size == 3 and wish.lowers_shades
     @stones.queue.has(stone)
       or stone.wakes_at == @stones.now
-      or (makes_room and @stones.queue.size == 3)
+      or (makes_room and not wish.is_spent and @stones.queue.size == 3)
   }
 
   is_awake = not @stones.has(:basilisk)
   @ages = aged(@ages, @stones)
   if is_awake { @him.step(wish, @garden.terrain(@ages, @stones)) }
   @stones.tick()
-  if is_awake and wish.lowers_shades {
+  if is_awake and wish.lowers_shades and not wish.is_spent {
     glance = @gaze()
     subject = glance.target else return
     @stones.petrify(subject)

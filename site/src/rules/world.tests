@@ -77,6 +77,20 @@ test "nothing blazes on the tick when he wakes, though his shades are still down
   expect world.him.are_shades_down and world.blaze() is none
 }
 
+test "a spent blaze follows his gaze, but keeps to its stone in place of anything that's awake" {
+  var world = world_with([leaf_at(460), leaf_at(800)])
+  glance_at(edit world, 0)
+  strike = world.gaze()
+  for aim in [world.pose(1).bounds.center(), point(100, 450)] {
+    world.step(Wish { aim, lowers_shades: true, is_spent: true })
+    expect world.gaze() != strike and world.blaze() == strike
+  }
+
+  world.step(Wish { aim: point(300, 0), lowers_shades: true, is_spent: true })
+  expect world.blaze() == world.gaze()
+  expect world.stones.queue.map(stone => stone.subject) == [:thing(0)]
+}
+
 test "the gate is open only while every gnome is stone" {
   gnomes = [600.0, 200.0].map(x => {
     Thing { kind: :gnome, motion: :pace(point(x, 200), point(x, 200)), period: 1 }
