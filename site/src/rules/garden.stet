@@ -1,6 +1,6 @@
 // The plan of one garden, which never changes while it's played.
 import ./basilisk { Basilisk }
-import ./gaze { Gaze, Obstacle }
+import ./gaze { Gaze, Obstacle, Role }
 import ./geometry { Point, Rect, Shape, point, rect }
 import ./stones { Stones }
 import ./terrain { Terrain, garden_height, garden_width }
@@ -35,8 +35,47 @@ pub data Garden {
   things: List<Thing>,
 }
 
+// Whether it's one of the things that a gaze can meet here, with that thing's own shape and role.
+pub spec fn Garden.contains(self, obstacle: Obstacle, ages: [Int], him: Basilisk) -> Bool {
+  shape = obstacle.shape
+  match obstacle.role {
+    :subject(:basilisk) => any part in him.shapes() { identical(shape, part) }
+    :subject(:thing(id)) => {
+      0 <= id < min(@things.size, ages.size)
+        and is_on_screen(@things[id].bounds(ages[id]))
+        and identical(shape, Shape.block(@things[id].bounds(ages[id])))
+    }
+    :mirror(id) => 0 <= id < @mirrors.size and identical(shape, @mirrors[id].shape())
+    :scenery => {
+      is_wall = any wall in @walls { identical(shape, Shape.block(wall.bounds)) }
+      is_wall or any patch in @brambles { identical(shape, Shape.block(patch)) }
+    }
+  }
+}
+
+spec fn is_on_screen(bounds: Rect) -> Bool {
+  bounds.left < 1280.0 and 0.0 < bounds.right and bounds.top < 720.0 and 0.0 < bounds.bottom
+}
+
+spec fn lists(scene: [Obstacle], shape: Shape, role: Role) -> Bool {
+  any listed in scene { identical(listed, Obstacle { shape, role }) }
+}
+
 // Everything that a gaze can meet, when the things are at these ages.
 pub fn Garden.scene(self, ages: [Int], him: Basilisk) -> List<Obstacle> {
+  // Nothing is made up.
+  claim every listed in result { @contains(listed, ages, him) }
+
+  // Nothing is left out.
+  claim every part in him.shapes() { lists(result, part, :subject(:basilisk)) }
+  claim every wall in @walls { lists(result, :block(wall.bounds), :scenery) }
+  claim every patch in @brambles { lists(result, :block(patch), :scenery) }
+  claim every id, mirror in @mirrors { lists(result, mirror.shape(), :mirror(id)) }
+  claim every id in 0..min(@things.size, ages.size) {
+    bounds = @things[id].bounds(ages[id])
+    if is_on_screen(bounds) { lists(result, :block(bounds), :subject(:thing(id))) }
+  }
+
   var scene = him.shapes().map(shape => Obstacle { shape, role: :subject(:basilisk) })
   for wall in @walls {
     scene.push(Obstacle { shape: :block(wall.bounds), role: :scenery })

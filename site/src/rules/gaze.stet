@@ -37,7 +37,7 @@ spec fn stops_at_first(leg: Leg, scene: [Obstacle]) -> Bool {
   is_real and every obstacle in scene { not cuts_short(obstacle, leg) }
 }
 
-spec fn cuts_short(obstacle: Obstacle, leg: Leg) -> Bool {
+pub spec fn cuts_short(obstacle: Obstacle, leg: Leg) -> Bool {
   obstacle.role != leg.source
     and leg.ray.distance_to(obstacle.shape) is some(distance)
     and distance < (leg.hit?.distance else F64.infinity())

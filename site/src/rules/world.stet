@@ -1,7 +1,7 @@
 // One garden as it's being played.
 import ./basilisk { Basilisk, Wish }
 import ./garden { Garden, Mishap }
-import ./gaze { Gaze }
+import ./gaze { Gaze, Obstacle }
 import ./geometry { Point, Rect }
 import ./stones { Stones, Subject }
 import ./things { Pose }
@@ -21,7 +21,33 @@ pub fn World.new(garden: Garden) -> World {
 }
 
 // Where he's looking. It's the same with his shades up, when it does no harm.
-pub fn World.gaze(self) -> Gaze { @garden.gaze_of(@him, @ages) }
+pub fn World.gaze(self) -> Gaze {
+  claim identical(result, gaze.follow(@him.sight(), @garden.scene(@ages, @him)))
+
+  // It passes through nothing that's in the garden, and so never through a hedge or a wall.
+  claim every leg in result.legs {
+    every obstacle: Obstacle {
+      if @garden.contains(obstacle, @ages, @him) { not gaze.cuts_short(obstacle, leg) }
+    }
+  }
+
+  claim every leg in result.legs {
+    every wall in @garden.walls {
+      not (leg.ray.distance_to(:block(wall.bounds)) is some(distance)
+        and distance < (leg.hit?.distance else F64.infinity()))
+    }
+  }
+
+  // It stops or turns only at something that's in the garden.
+  claim every leg in result.legs {
+    if leg.hit is some(hit) {
+      @garden.contains(hit.obstacle, @ages, @him)
+        and leg.ray.distance_to(hit.obstacle.shape) == hit.distance
+    }
+  }
+
+  @garden.gaze_of(@him, @ages)
+}
 
 // The gaze that's drawn blazing, if any.
 pub fn World.blaze(self) -> Gaze? {
