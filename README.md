@@ -42,6 +42,8 @@ Everything else is only tested: running and landing, gates, flowers, the picture
 - A press keeps his shades down for at least 0.12 seconds of play, spent or not. If a spent gaze falls on something that's awake, the blaze goes to the stone that he has just made instead, from wherever his eye now is.
 - The quarter of a second is real time, even while the game runs fast. Presses that overlap may each make a stone, and a stone counts against the newest one that isn't spent.
 - Banks, hedges, walls and brambles stop the gaze. It passes in front of flowers, gates, ropes and trimmings. Only an urn's round belly reflects, and a thing is met at the edge of the box around it.
+- He can slither through an urn. While his eye is inside one, his gaze leaves it unreflected, though it bounces off that urn if it comes back. In the Urn Orchard that's while he stands between x = 964 and 1056.
+- A reflection can catch any part of him, even where his tail dips into the pond that he's looking at.
 - The gaze fades at its twelfth mirror, and doesn't reach a thing that's wholly off the screen.
 - If he'd only just miss a thing, he turns his head by up to 1.4° to see it. That never saves him from his own reflection.
 - A stone holds him only from above, so he can spring up through one.

@@ -17,7 +17,7 @@ pub type Mirror =
 fn Mirror.shape(self) -> Shape {
   match self {
     :pond(left, right, level) => :pane(point(left, level), point(right, level))
-    :urn(center, radius) => :disc(center, radius)
+    :urn(center, radius) => :dome(center, radius)
     :glass(from, to) => :pane(from, to)
   }
 }

@@ -44,13 +44,20 @@ pub data Ray { origin: Point, direction: Point }
 
 pub fn Ray.at(self, distance: F64) -> Point { @origin + @direction * distance }
 
-pub type Shape = block(Rect) | disc(center: Point, radius: F64) | pane(from: Point, to: Point)
+// A block and a disc are solid, so a ray that starts inside one meets it at once. A dome is round
+// too, but can be met only from outside.
+pub type Shape =
+  | block(Rect)
+  | disc(center: Point, radius: F64)
+  | dome(center: Point, radius: F64)
+  | pane(from: Point, to: Point)
 
 // How far the ray goes before it meets the shape, or none if it misses.
 pub fn Ray.distance_to(self, shape: Shape) -> F64? {
   match shape {
     :block(block) => @distance_to_block(block)
-    :disc(center, radius) => @distance_to_disc(center, radius)
+    :disc(center, radius) if (center - @origin).length() <= radius => 0.0
+    :disc(center, radius) | :dome(center, radius) => @distance_to_circle(center, radius)
     :pane(from, to) => @distance_to_pane(from, to)
   }
 }
@@ -69,12 +76,11 @@ fn Shape.normal_at(self, spot: Point) -> Point {
       is_on_side = offset.x.abs() * block.height() > offset.y.abs() * block.width()
       if is_on_side { point(1.0, 0.0) } else { point(0.0, 1.0) }
     }
-    :disc(center, _) => (spot - center).unit()
+    :disc(center, _) | :dome(center, _) => (spot - center).unit()
     :pane(from, to) => (to - from).perpendicular().unit()
   }
 }
 
-// A ray that starts inside the block meets it at once.
 fn Ray.distance_to_block(self, block: Rect) -> F64? {
   (enter_x, leave_x) = try span_between(block.left, block.right, @origin.x, @direction.x)
   (enter_y, leave_y) = try span_between(block.top, block.bottom, @origin.y, @direction.y)
@@ -92,7 +98,7 @@ fn span_between(low: F64, high: F64, start: F64, pace: F64) -> (F64, F64)? {
   (min(first, second), max(first, second))
 }
 
-fn Ray.distance_to_disc(self, center: Point, radius: F64) -> F64? {
+fn Ray.distance_to_circle(self, center: Point, radius: F64) -> F64? {
   offset = center - @origin
   miss = offset.dot(@direction.perpendicular())
   if miss.abs() > radius { return none }
