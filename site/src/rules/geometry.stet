@@ -54,9 +54,13 @@ pub type Shape =
 
 // How far the ray goes before it meets the shape, or none if it misses.
 pub fn Ray.distance_to(self, shape: Shape) -> F64? {
+  // Nothing behind him is ever met.
+  claim if result is some(distance) { distance >= 0.0 }
+
   match shape {
     :block(block) => @distance_to_block(block)
     :disc(center, radius) if (center - @origin).length() <= radius => 0.0
+    :dome(center, radius) if (center - @origin).length() < radius => none
     :disc(center, radius) | :dome(center, radius) => @distance_to_circle(center, radius)
     :pane(from, to) => @distance_to_pane(from, to)
   }
@@ -64,6 +68,8 @@ pub fn Ray.distance_to(self, shape: Shape) -> F64? {
 
 // The ray that leaves the shape, when this one has met it after `distance`.
 pub fn Ray.reflected(self, shape: Shape, distance: F64) -> Ray {
+  claim identical(result.origin, @at(distance))
+
   origin = @at(distance)
   normal = shape.normal_at(origin)
   Ray { origin, direction: @direction - normal * (2.0 * @direction.dot(normal)) }
@@ -98,12 +104,15 @@ fn span_between(low: F64, high: F64, start: F64, pace: F64) -> (F64, F64)? {
   (min(first, second), max(first, second))
 }
 
+// It's for a ray that doesn't start inside.
 fn Ray.distance_to_circle(self, center: Point, radius: F64) -> F64? {
   offset = center - @origin
-  miss = offset.dot(@direction.perpendicular())
-  if miss.abs() > radius { return none }
-  distance = offset.dot(@direction) - (radius * radius - miss * miss).sqrt()
-  if distance >= 0.0 { distance } else { none }
+  (ahead, miss) = (offset.dot(@direction), offset.dot(@direction.perpendicular()))
+  if not (ahead >= 0.0 and miss.abs() <= radius) { return none }
+
+  // Rounding can put a ray that starts on the edge just inside it.
+  distance = ahead - (radius * radius - miss * miss).sqrt()
+  if distance > 0.0 { distance } else { 0.0 }
 }
 
 fn Ray.distance_to_pane(self, from: Point, to: Point) -> F64? {
