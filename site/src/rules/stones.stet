@@ -28,6 +28,11 @@ pub fn Stones.new() -> Stones { Stones { queue: [], now: 0 } }
 
 pub fn Stones.has(self, subject: Subject) -> Bool { @queue.any(stone => stone.subject == subject) }
 
+// Whether the subject was turned to stone on the latest tick, and so has all of its time left.
+pub spec fn Stones.is_fresh(self, subject: Subject) -> Bool {
+  @queue.last() is some(newest) and newest.subject == subject and newest.wakes_at == @now + 1200
+}
+
 // How much of its time as stone the subject has left, from 1 down to 0, or none if it's awake.
 pub fn Stones.share_left(self, subject: Subject) -> F64? {
   found = try @queue.first_where(stone => stone.subject == subject)

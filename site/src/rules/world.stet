@@ -108,6 +108,12 @@ pub fn World.step(edit self, wish: Wish) {
   // While he's stone, he keeps his place and his speed, whatever the player presses.
   claim if (old @stones).has(:basilisk) { identical(@him, old @him) }
 
+  // Otherwise he looks where he's told to, and his shades are as he's told.
+  claim if not (old @stones).has(:basilisk) {
+    identical(@him.look, (wish.aim - @him.eye()).unit())
+      and @him.are_shades_down == wish.lowers_shades
+  }
+
   // Nothing turns to stone but what the gaze ends on, and then only for a press that isn't spent.
   claim every subject: Subject {
     if @stones.has(subject) and not (old @stones).has(subject) {
@@ -117,6 +123,21 @@ pub fn World.step(edit self, wish: Wish) {
 
   claim if wish.lowers_shades and not wish.is_spent and not (old @stones).has(:basilisk) {
     if @gaze().target is some(subject) { @stones.has(subject) }
+  }
+
+  // A tick makes one stone at most, which is the newest and has all six seconds ahead of it. That
+  // goes too for one that wakes as he looks at it.
+  claim every stone in @stones.queue {
+    (old @stones).queue.has(stone) or @stones.is_fresh(stone.subject)
+  }
+
+  claim every subject: Subject {
+    if @stones.is_fresh(subject) {
+      wish.lowers_shades
+        and not wish.is_spent
+        and not (old @stones).has(:basilisk)
+        and @gaze().target == subject
+    }
   }
 
   // A spent press doesn't even renew a stone that wakes as he looks at it.
@@ -135,14 +156,13 @@ pub fn World.step(edit self, wish: Wish) {
     identical(@blaze(), old @blaze())
   }
 
-  // A stone wakes early only if it's the oldest of three, and a press may make another.
+  // A stone wakes early only if it's the oldest of three, and a fourth thing has become stone.
   claim @stones.now == (old @stones).now + 1
-  claim every place in 0..(old @stones).queue.size {
-    stone = (old @stones).queue[place]
-    makes_room = place == 0 and (old @stones).queue.size == 3 and wish.lowers_shades
+  claim every place, stone in (old @stones).queue {
+    makes_room = place == 0 and (old @stones).queue.size == 3 and @stones.queue.size == 3
     @stones.queue.has(stone)
       or stone.wakes_at == @stones.now
-      or (makes_room and not wish.is_spent and @stones.queue.size == 3)
+      or (makes_room and not (old @stones).has(@stones.queue[2].subject))
   }
 
   is_awake = not @stones.has(:basilisk)

@@ -121,3 +121,15 @@ test "a thing that's out of sight can't be petrified" {
   glance_at(edit world, 1)
   expect world.stones.queue.map(stone => stone.subject) == [:thing(1)]
 }
+
+test "with three stones, only a glance at a fourth thing wakes the oldest" {
+  var world = world_with([460.0, 800.0, 200.0, 330.0].map(x => Thing { ..leaf_at(x), phase: 0.3 }))
+  for id in [0, 1, 2] { glance_at(edit world, id) }
+  three = world.stones.queue
+  expect three.size == 3
+  for id in [0, 1, 2] { glance_at(edit world, id) }
+  for aim in [point(1000, 520), point(300, 700)] { world.step(Wish { aim, lowers_shades: true }) }
+  expect world.stones.queue == three
+  glance_at(edit world, 3)
+  expect world.stones.queue.map(stone => stone.subject) == [:thing(1), :thing(2), :thing(3)]
+}
