@@ -2,11 +2,12 @@
 // plan, so it shares neither the scene nor the rays' geometry with the code that it checks.
 import random
 import ./basilisk { Basilisk, Wish }
-import ./garden { Mirror }
+import ./garden { Garden, Mirror }
 import ./gardens
 import ./gaze { Leg }
 import ./geometry { Point, Rect, heading, point, rect }
 import ./stones { Subject }
+import ./things { Thing }
 import ./world { World }
 
 // More than rounding could account for, and far less than a pixel.
@@ -109,8 +110,8 @@ test "wherever he stands and looks, the gaze goes by the mirrors to the first th
   set_time_limit(120s)
   var dice = random.new(seed)
   for plan in gardens.all {
-    var world = World(plan)
-    world.ages = world.ages.map(_ => dice.below(4000))
+    things = plan.things.map(thing => Thing { ..thing, phase: dice.float() })
+    var world = World(Garden { ..plan, things })
     world.him = Basilisk(point(18.0 + 1244.0 * dice.float(), 72.0 + 560.0 * dice.float()))
 
     // Most directions miss the smaller mirrors, so he looks at each of those as well.

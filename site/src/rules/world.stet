@@ -6,17 +6,24 @@ import ./geometry { Point, Rect }
 import ./stones { Stones, Subject }
 import ./things { Pose }
 
-pub data World {
-  garden: Garden,
-  him: Basilisk,
+// Only `step` changes the things and the stones, so its claims cover whatever happens to them.
+pub type World {
+  pub readonly garden: Garden,
+  pub him: Basilisk,
   // How many ticks each of the garden's things has been awake for.
-  ages: List<Int>,
-  stones: Stones = Stones(),
-  // The latest glance that struck anything, as it was at that moment.
-  last_strike: Gaze? = none,
+  pub readonly ages: List<Int>,
+  pub readonly stones: Stones = Stones(),
+  // The latest glance that made a stone, as it was at that moment.
+  pub readonly last_strike: Gaze? = none,
 }
+  claim @ages.size == @garden.things.size
+  claim if @stones.queue.last() is some(newest) { @last_strike?.target == newest.subject }
+  // A statue makes no stones, so he's the newest for as long as he's one.
+  claim every place in 0..@stones.queue.size - 1 { @stones.queue[place].subject != :basilisk }
 
 pub fn World.new(garden: Garden) -> World {
+  claim identical(result.garden, garden) and result.stones.queue.is_empty()
+
   World { garden, him: Basilisk(garden.start), ages: List.filled(garden.things.size, 0) }
 }
 
@@ -54,20 +61,33 @@ pub fn World.blaze(self) -> Gaze? {
   // It never ends on anything that's awake.
   claim if result is some(shown) and shown.target is some(subject) { @stones.has(subject) }
 
-  if @stones.has(:basilisk) {
-    return if @last_strike?.target == Subject.basilisk { @last_strike } else { none }
+  // A statue always shows the glance that caught him.
+  claim if @stones.has(:basilisk) {
+    identical(result, @last_strike) and result?.target == Subject.basilisk
   }
 
+  // Otherwise it's his gaze, while his shades are down. If that ends on something that's awake,
+  // it's the glance that made the newest stone, and there's no blaze only if there's no stone.
+  claim if not @stones.has(:basilisk) {
+    if not @him.are_shades_down {
+      result is none
+    } else if not (@gaze().target is some(subject) and not @stones.has(subject)) {
+      identical(result, some(@gaze()))
+    } else if @stones.queue.last() is some(newest) {
+      identical(result, @last_strike) and result?.target == newest.subject
+    } else {
+      result is none
+    }
+  }
+
+  if @stones.has(:basilisk) { return @last_strike }
   if not @him.are_shades_down { return none }
-  if @unless_awake(@gaze()) is some(current) { return current }
+  current = @gaze()
+  subject = current.target else return current
+  if @stones.has(subject) { return current }
 
   // A spent press leaves what he now sees awake, so the blaze stays on the stone that it made.
-  @unless_awake(try @last_strike)
-}
-
-// The glance, or none if what it ends on is awake.
-fn World.unless_awake(self, glance: Gaze) -> Gaze? {
-  if glance.target is some(subject) and not @stones.has(subject) { none } else { glance }
+  if @stones.queue.is_empty() { none } else { @last_strike }
 }
 
 pub fn World.pose(self, id: Int) -> Pose { @garden.things[id].pose(@ages[id]) }
@@ -156,6 +176,17 @@ pub fn World.step(edit self, wish: Wish) {
     identical(@blaze(), old @blaze())
   }
 
+  claim if any subject: Subject { @stones.is_fresh(subject) } {
+    identical(@last_strike, some(@gaze()))
+  } else {
+    identical(@last_strike, old @last_strike)
+  }
+
+  // A press that may make a stone always blazes along his gaze, whatever that falls on.
+  claim if wish.lowers_shades and not wish.is_spent and not (old @stones).has(:basilisk) {
+    identical(@blaze(), some(@gaze()))
+  }
+
   // A stone wakes early only if it's the oldest of three, and a fourth thing has become stone.
   claim @stones.now == (old @stones).now + 1
   claim every place, stone in (old @stones).queue {
@@ -172,6 +203,7 @@ pub fn World.step(edit self, wish: Wish) {
   if is_awake and wish.lowers_shades and not wish.is_spent {
     glance = @gaze()
     subject = glance.target else return
+    if @stones.has(subject) { return }
     @stones.petrify(subject)
     @last_strike = glance
   }

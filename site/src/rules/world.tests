@@ -91,6 +91,13 @@ test "a spent blaze follows his gaze, but keeps to its stone in place of anythin
   expect world.stones.queue.map(stone => stone.subject) == [:thing(0)]
 }
 
+test "a spent blaze keeps to the newest stone, though another press has looked at an older one" {
+  var world = world_with([leaf_at(460), leaf_at(200), Thing { ..leaf_at(800), phase: 0.2 }])
+  for id in [0, 1, 0] { glance_at(edit world, id) }
+  world.step(Wish { aim: world.pose(2).bounds.center(), lowers_shades: true, is_spent: true })
+  expect world.gaze().target == Subject.thing(2) and world.blaze()?.target == Subject.thing(1)
+}
+
 test "the gate is open only while every gnome is stone" {
   gnomes = [600.0, 200.0].map(x => {
     Thing { kind: :gnome, motion: :pace(point(x, 200), point(x, 200)), period: 1 }
