@@ -22,7 +22,19 @@ pub type Event =
 
 pub data Journey { progress: Progress, world: World, daze: Int = 0, has_arrived: Bool = false }
 
+// What he does of what the player asks, on the next tick.
+pub spec fn Journey.heeds(self, wish: Wish) -> Wish {
+  if @daze > 1 { Wish { aim: wish.aim } } else { wish }
+}
+
+// Whether he's at the start of the garden that he has reached, with nothing in it disturbed.
+spec fn Journey.is_at_outset(self) -> Bool {
+  identical(@world, World(gardens.all[@progress.garden])) and @world.stones.queue.is_empty()
+}
+
 pub fn Journey.new(progress: Progress) -> Journey {
+  claim result.is_at_outset()
+
   Journey { progress, world: World(gardens.all[progress.garden]) }
 }
 
@@ -30,6 +42,54 @@ pub fn Journey.has_flower(self) -> Bool { @progress.flowers.has(@progress.garden
 
 // Lets one tick pass, and returns what happened in it.
 pub fn Journey.step(edit self, wish: Wish) -> List<Event> {
+  spec before = old @world
+  spec next = before.after((old self).heeds(wish))
+  spec tumbles = next.mishap() is not none and not next.stones.has(:basilisk)
+  spec leaves = next.is_through_gate() and not tumbles
+  spec stays = not old @has_arrived and not leaves
+
+  claim if old @has_arrived { identical(self, old self) and result.is_empty() }
+
+  // It's one tick of the garden, so all that's claimed of `World.step` holds here too. All that's
+  // added is that a mishap sends him back, unless he's stone, and that the gate lets him out.
+  claim if stays {
+    identical(@world.garden, next.garden)
+      and identical(@world.ages, next.ages)
+      and identical(@world.stones, next.stones)
+      and identical(@world.last_strike, next.last_strike)
+      and identical(@world.him, if tumbles { Basilisk(before.garden.start) } else { next.him })
+      and @progress.garden == old @progress.garden
+      and not @has_arrived
+  }
+
+  claim if not old @has_arrived and leaves {
+    if old @progress.garden == gardens.all.size - 1 {
+      @has_arrived and identical(@world, next)
+    } else {
+      @progress.garden == old @progress.garden + 1 and @is_at_outset() and not @has_arrived
+    }
+  }
+
+  // Nothing that's stone moves: not a thing, and not him, even if he's over water or in the
+  // gateway.
+  claim every id in 0..before.ages.size {
+    if stays and before.stones.has(:thing(id)) { @world.ages[id] == before.ages[id] }
+  }
+
+  claim if before.stones.has(:basilisk) and next.stones.has(:basilisk) {
+    identical(@world.him, before.him) and @progress.garden == old @progress.garden
+  }
+
+  // He's dazed only by a tumble or a new garden, and it wears off.
+  claim if stays {
+    @daze == (if tumbles { 110 } else { max(old @daze - 1, 0) })
+  }
+
+  // The page is told of a stone just when one is made.
+  claim every subject: Subject {
+    result.has(:petrified(subject)) == (stays and next.stones.is_fresh(subject))
+  }
+
   if @has_arrived { return [] }
   @progress.ticks += 1
   @daze = max(@daze - 1, 0)
@@ -56,6 +116,10 @@ pub fn Journey.step(edit self, wish: Wish) -> List<Event> {
 }
 
 fn Journey.step_world(edit self, wish: Wish) -> List<Event> {
+  claim every subject: Subject {
+    result.has(:petrified(subject)) == @world.stones.is_fresh(subject)
+  }
+
   (stones_before, was_rising) = (@world.stones.queue, @world.him.velocity.y < 0.0)
   @world.step(wish)
 
@@ -78,12 +142,16 @@ fn Journey.step_world(edit self, wish: Wish) -> List<Event> {
 }
 
 pub fn Journey.restart_garden(edit self) {
+  claim @is_at_outset() and identical(@progress, old @progress)
+
   @world = World(gardens.all[@progress.garden])
   @daze = daze_ticks
 }
 
 // Goes around a garden that's too hard, which makes him later still.
 pub fn Journey.take_detour(edit self) {
+  claim @has_arrived or (@progress.garden == old @progress.garden + 1 and @is_at_outset())
+
   if @has_arrived { return }
   @progress.ticks += detour_seconds * ticks_a_second
   @leave_garden()

@@ -209,6 +209,13 @@ pub fn World.step(edit self, wish: Wish) {
   }
 }
 
+// The world as it would be after one more tick.
+pub fn World.after(self, wish: Wish) -> World {
+  var next = copy self
+  next.step(wish)
+  next
+}
+
 fn aged(ages: [Int], stones: Stones) -> List<Int> {
   List.filled_by(ages.size, id => if stones.has(:thing(id)) { ages[id] } else { ages[id] + 1 })
 }
