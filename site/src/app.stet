@@ -4,9 +4,17 @@ import ./commands
 import ./controls
 import ./game
 import ./menus { PauseMenu, TitleCard }
+import ./rules/play
+import ./rules/presses { Presses }
+import ./rules/world { World }
 import ./stage { Stage }
 import ./status { StatusBar }
 import ./touch_pad { TouchPad }
+
+// No handler or task can go around `play.tick`, so its claims cover every tick that's played.
+claim never uses World.step except [play.tick, game.idle]
+claim never uses Presses.tick except [play.tick]
+claim never uses Presses.count_stone except [play.tick]
 
 fn press_key(event: KeyEvent) {
   if game.phase != :playing { return }

@@ -1,6 +1,8 @@
 // Turns the keys and the pointer into what the player wishes for.
-import ./rules/basilisk { Stride, Wish }
+import ./rules/basilisk { Stride }
 import ./rules/geometry { Point, point }
+import ./rules/journey { Event, Journey }
+import ./rules/play { Moves }
 import ./rules/presses { Presses, tap_ticks }
 import ./rules/terrain { garden_width }
 
@@ -36,13 +38,8 @@ pub fn release(holder: Str) {
 pub fn release_all() {
   @held = Map<Text, Control>()
   @spring_ticks = 0
-  raise_shades()
+  @glances = Presses()
 }
-
-// It takes a new press to lower them again.
-pub fn raise_shades() { @glances = Presses() }
-
-pub fn count_stone() { @glances.count_stone() }
 
 pub fn press_key(event: KeyEvent) {
   if event.ctrl or event.meta or event.alt { return }
@@ -75,17 +72,9 @@ fn stride() -> Stride {
   }
 }
 
-// Call this once for each tick, with the time of its frame.
-pub fn next_wish(aim: Point, now: F64) -> Wish {
-  @glances.tick(now)
-  wish = Wish {
-    stride: stride(),
-    springs: @spring_ticks > 0,
-    aim,
-    lowers_shades: @glances.lower_shades(),
-    is_spent: @glances.are_spent(),
-  }
-
+// Plays one tick of the walk, in the frame whose time is `now`.
+pub fn play_tick(edit walk: Journey, now: F64) -> List<Event> {
+  moves = Moves { stride: stride(), springs: @spring_ticks > 0, pointer: @pointer }
   @spring_ticks = max(@spring_ticks - 1, 0)
-  wish
+  play.tick(edit walk, edit @glances, moves, now)
 }

@@ -1,11 +1,11 @@
 // The game that's being played, and how it keeps time with the screen.
 import ./art/effects { Effects }
 import ./controls
-import ./rules/aim
 import ./rules/basilisk { Wish }
 import ./rules/journey { Event, Journey }
 import ./rules/progress { Progress }
 import ./rules/stones { ticks_a_second }
+import ./rules/world { World }
 import ./saves
 import ./sound
 
@@ -62,23 +62,26 @@ pub fn advance(seconds: F64, now: F64) {
   while @ticks_owed >= 1.0 {
     @ticks_owed -= 1.0
     match @phase {
-      :title => @walk.world.step(Wish { aim: controls.pointer })
+      :title => idle()
       :playing => {
-        wish = controls.next_wish(aim.steadied(@walk.world, controls.pointer), now)
-        for event in @walk.step(wish) { react_to(event) }
+        events = controls.play_tick(edit @walk, now)
+        for event in events { react_to(event) }
       }
       :paused | :arrived => {}
     }
   }
 }
 
+// The first garden goes on behind the title card.
+pub fn idle() {
+  claim before World.step(_, wish) { not wish.lowers_shades }
+
+  @walk.world.step(Wish { aim: controls.pointer })
+}
+
 fn react_to(event: Event) {
   @flourishes.show(event, @walk)
   sound.play(event)
-  if event is :petrified(_) { controls.count_stone() }
-
-  // Otherwise he'd wake, still staring at himself, and turn straight back to stone.
-  if event == :petrified(:basilisk) { controls.raise_shades() }
   if @walk.has_arrived {
     saves.finish(@walk.progress.ticks)
     @phase = :arrived

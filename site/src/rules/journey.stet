@@ -20,7 +20,14 @@ pub type Event =
   | tumbled(mishap: Mishap, spot: Point)
   | left_garden
 
-pub data Journey { progress: Progress, world: World, daze: Int = 0, has_arrived: Bool = false }
+pub data Journey {
+  progress: Progress,
+  world: World,
+  daze: Int = 0,
+  has_arrived: Bool = false,
+  // This counts even a stone that's made as he leaves a garden, for which there's no event.
+  stones_made: Int = 0,
+}
 
 // What he does of what the player asks, on the next tick.
 pub spec fn Journey.heeds(self, wish: Wish) -> Wish {
@@ -85,10 +92,25 @@ pub fn Journey.step(edit self, wish: Wish) -> List<Event> {
     @daze == (if tumbles { 110 } else { max(old @daze - 1, 0) })
   }
 
+  spec makes_stone = not old @has_arrived and any subject: Subject { next.stones.is_fresh(subject) }
+  claim @stones_made == old @stones_made + (if makes_stone { 1 } else { 0 })
+
+  claim if @stones_made != old @stones_made {
+    @stones_made == old @stones_made + 1 and wish.lowers_shades and not wish.is_spent
+  }
+
+  // Unless he's stone or dazed, a press that isn't spent leaves whatever he sees as stone.
+  spec is_alert = not old @has_arrived and old @daze <= 1 and not before.stones.has(:basilisk)
+  claim if is_alert and wish.lowers_shades and not wish.is_spent and @daze == 0 {
+    if @world.gaze().target is some(subject) { @world.stones.has(subject) }
+  }
+
   // The page is told of a stone just when one is made.
   claim every subject: Subject {
     result.has(:petrified(subject)) == (stays and next.stones.is_fresh(subject))
   }
+
+  claim if result.has(:petrified(:basilisk)) { @stones_made != old @stones_made }
 
   if @has_arrived { return [] }
   @progress.ticks += 1
@@ -115,6 +137,13 @@ pub fn Journey.step(edit self, wish: Wish) -> List<Event> {
   events
 }
 
+// The walk as it would be after one more tick.
+pub fn Journey.after(self, wish: Wish) -> Journey {
+  var next = copy self
+  _ = next.step(wish)
+  next
+}
+
 fn Journey.step_world(edit self, wish: Wish) -> List<Event> {
   claim every subject: Subject {
     result.has(:petrified(subject)) == @world.stones.is_fresh(subject)
@@ -131,6 +160,7 @@ fn Journey.step_world(edit self, wish: Wish) -> List<Event> {
 
   if @world.stones.queue.last() is some(newest) and not stones_before.has(newest) {
     events.push(:petrified(newest.subject))
+    @stones_made += 1
     match newest.subject {
       :basilisk => @progress.self_portraits += 1
       :thing(id) =>

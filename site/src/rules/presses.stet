@@ -105,10 +105,17 @@ pub fn Presses.tick(edit self, now: F64) {
   }
 }
 
+// The presses as they would be after one more tick.
+pub fn Presses.after(self, now: F64) -> Presses {
+  var next = copy self
+  next.tick(now)
+  next
+}
+
 // Call this when a tick has made a stone, which counts against the newest press that could make
 // one.
 pub fn Presses.count_stone(edit self) {
-  require not @are_spent()
+  proved require not @are_spent()
   claim @current.sum(press => press.stones) == (old @current).sum(press => press.stones) + 1
   claim @current.size == (old @current).size
   claim every i, was in old @current {

@@ -1,0 +1,115 @@
+// Joins the player's presses to the ticks of the walk.
+import ./aim
+import ./basilisk { Stride, Wish }
+import ./geometry { Point }
+import ./journey { Event, Journey }
+import ./presses { Presses }
+
+// All that the player is doing during a tick, apart from lowering his shades.
+pub data Moves { stride: Stride = :still, springs: Bool = false, pointer: Point = Point {} }
+
+spec fn stones_counted(presses: Presses) -> Int { presses.current.sum(press => press.stones) }
+
+fn wish_for(walk: Journey, presses: Presses, moves: Moves) -> Wish {
+  claim result.stride == moves.stride and result.springs == moves.springs
+  claim result.lowers_shades == presses.lower_shades() and result.is_spent == presses.are_spent()
+
+  Wish {
+    stride: moves.stride,
+    springs: moves.springs,
+    aim: aim.steadied(walk.world, moves.pointer),
+    lowers_shades: presses.lower_shades(),
+    is_spent: presses.are_spent(),
+  }
+}
+
+// Lets one tick pass, and returns what happened in it. `now` is the time of its frame.
+pub fn tick(edit walk: Journey, edit presses: Presses, moves: Moves, now: F64) -> List<Event> {
+  spec timed = (old presses).after(now)
+  spec before = old walk
+  claim identical(walk, before.after(wish_for(before, timed, moves)))
+
+  // It takes a press that isn't spent to make a stone, and every stone is counted against one.
+  claim if walk.stones_made == before.stones_made {
+    identical(presses, timed)
+  } else {
+    walk.stones_made == before.stones_made + 1
+      and not timed.are_spent()
+      and (result.has(:petrified(:basilisk))
+        or stones_counted(presses) == stones_counted(timed) + 1)
+  }
+
+  claim if not result.has(:petrified(:basilisk)) {
+    presses.current.size == timed.current.size and every i, press in presses.current {
+      was = timed.current[i]
+      identical(
+        (press.holder, press.began, press.held_for, press.ticks),
+        (was.holder, was.began, was.held_for, was.ticks),
+      ) and press.stones >= was.stones
+    }
+  }
+
+  // Once he has caught himself, it takes a new press to lower his shades.
+  claim if result.has(:petrified(:basilisk)) { not presses.lower_shades() }
+
+  // A press that has been held for a quarter of a second sweeps: whatever he sees is stone.
+  spec is_alert =
+    not before.has_arrived and before.daze <= 1 and not before.world.stones.has(:basilisk)
+  claim every press in (old presses).current {
+    if press.holder is not none and now - press.began >= 250.0 and is_alert and walk.daze == 0 {
+      if walk.world.gaze().target is some(subject) { walk.world.stones.has(subject) }
+    }
+  }
+
+  presses.tick(now)
+  made_before = walk.stones_made
+  events = walk.step(wish_for(walk, presses, moves))
+  if walk.stones_made > made_before { presses.count_stone() }
+
+  // Otherwise he'd wake, still staring at himself, and turn straight back to stone.
+  if events.has(:petrified(:basilisk)) { presses = Presses() }
+  events
+}
+
+// How many stones one press makes, from any point in a walk. Each tick has the time of its frame.
+// Nothing calls this but tests. It's here for its claim, which is about a whole press.
+pub fn stones_of_one_press(
+  take walk: Journey,
+  began: F64,
+  while_held: [(Moves, F64)],
+  afterward: [(Moves, F64)],
+) -> Int {
+  spec is_short = every frame in while_held { frame.1 - began < 250.0 }
+  claim if is_short { result <= 1 }
+
+  var presses = Presses()
+  made_before = walk.stones_made
+  presses.hold("pointer", began)
+  for (moves, now) in while_held {
+    invariant every press in presses.current { press.holder == "pointer" }
+    invariant if is_short {
+      is_one_short_press(presses, began, walk.stones_made - made_before)
+    }
+
+    _ = tick(edit walk, edit presses, moves, now)
+  }
+
+  presses.release("pointer")
+  for (moves, now) in afterward {
+    invariant if is_short {
+      is_one_short_press(presses, began, walk.stones_made - made_before)
+    }
+
+    invariant every press in presses.current { press.holder is none }
+
+    _ = tick(edit walk, edit presses, moves, now)
+  }
+
+  walk.stones_made - made_before
+}
+
+spec fn is_one_short_press(presses: Presses, began: F64, stones: Int) -> Bool {
+  stones <= 1 and presses.current.size <= 1 and every press in presses.current {
+    identical(press.began, began) and press.held_for < 250.0 and press.stones == stones
+  }
+}

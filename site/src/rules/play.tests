@@ -1,0 +1,103 @@
+import ./garden { Garden }
+import ./gardens
+import ./geometry { point }
+import ./progress { Progress }
+import ./things { Kind, Thing }
+import ./world { World }
+
+// The Lily Pond, with things that hang still, each in plain view of the start and the gate.
+fn walk_among(kinds: [Kind], start: Point = point(190, 590)) -> Journey {
+  things = List.filled_by(kinds.size, id => {
+    spot = point(100.0 + 250.0 * F64(id), 200)
+    Thing { kind: kinds[id], motion: :pace(spot, spot), period: 1 }
+  })
+
+  Journey { progress: Progress {}, world: World(Garden { ..gardens.all[0], start, things }) }
+}
+
+fn among_four_bees() -> Journey { walk_among([:bee, :bee, :bee, :bee]) }
+
+fn pointing_at(walk: Journey, id: Int) -> Moves {
+  Moves { pointer: walk.world.pose(id).bounds.center() }
+}
+
+// He looks at each of the bees in turn, for a tick at each of these times.
+fn glances(times: [F64]) -> List<(Moves, F64)> {
+  walk = among_four_bees()
+  List.filled_by(times.size, i => (pointing_at(walk, i % 4), times[i]))
+}
+
+fn stones_from(held: [F64], released: [F64]) -> Int {
+  all = glances(held + released)
+  stones_of_one_press(among_four_bees(), 1000, all[..held.size], all[held.size..])
+}
+
+test stones_from {
+  [], [1005.0, 1010.0, 1015.0]            => 1
+  [1005.0, 1100.0, 1249.9], [1250.0, 9e9] => 1
+  [1005.0, 1100.0, 1250.0], []            => 2
+  [1005.0, 1250.0, 1255.0, 1260.0], []    => 4
+  // An event can be stamped a little later than the frame that follows it.
+  [995.0, 995.0, 1245.0], []              => 1
+}
+
+test "a stone counts against its press even if it opens the gate, and he leaves on that tick" {
+  var walk = walk_among([:gnome], start: point(1190, 590)), presses = Presses()
+  presses.hold("KeyS", 0)
+  moves = pointing_at(walk, 0)
+  expect tick(edit walk, edit presses, moves, 5) == [:left_garden]
+  expect walk.stones_made == 1 and presses.are_spent()
+}
+
+test "a tap is lost while he's dazed, and a press that outlasts the daze isn't" {
+  (held, expected) = each((false, 0), (true, 1))
+  var walk = Journey(Progress {}), presses = Presses()
+  walk.restart_garden()
+  if held { presses.hold("KeyS", 0) } else { presses.tap(0) }
+  for count in 1..=110 {
+    expect walk.stones_made == 0
+    _ = tick(edit walk, edit presses, pointing_at(walk, 1), 5.0 * F64(count))
+  }
+
+  expect walk.stones_made == expected
+}
+
+type Holder = letter | arrow | button
+type Act = hold(Holder) | release(Holder) | tap | frame(ticks: TickCount)
+type TickCount = Int where 1 <= it <= 20
+
+// Two keys, the button and a finger all act at once, and he has something new to look at on every
+// tick. A frame takes 60 milliseconds, so no press here lasts for more than 240.
+test "however short presses overlap, each makes one stone" (acts: List<Act>) {
+  var walk = among_four_bees(), presses = Presses()
+  var now = 0.0, pressed = 0, began = Map<Text, F64>()
+  for act in acts[..min(acts.size, 20)] + [Act.frame(20)] {
+    match act {
+      :hold(holder) => {
+        presses.hold(holder.name, now)
+        began[holder.name] = now
+        pressed += 1
+      }
+      :release(holder) => presses.release(holder.name)
+      :tap => {
+        presses.tap(now)
+        pressed += 1
+      }
+      :frame(ticks) => {
+        now += 60.0
+        for holder, time in began {
+          if now - time > 240.0 { presses.release(holder) }
+        }
+
+        for _ in 0..ticks {
+          awake = [0, 1, 2, 3].first_where(id => not walk.world.stones.has(:thing(id))) else 0
+          _ = tick(edit walk, edit presses, pointing_at(walk, awake), now)
+        }
+      }
+    }
+
+    expect walk.stones_made <= pressed
+  }
+
+  expect walk.stones_made == pressed
+}
