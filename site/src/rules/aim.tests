@@ -1,7 +1,6 @@
 import ./basilisk { Basilisk, Wish }
 import ./gardens
 import ./geometry { point }
-import ./stones { Subject }
 
 fn target_of(take world: World, aim: Point) -> Subject? {
   world.step(Wish { aim })

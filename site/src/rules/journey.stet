@@ -30,7 +30,9 @@ pub data Journey {
 }
 
 // What he does of what the player asks, on the next tick.
-pub spec fn Journey.heeds(self, wish: Wish) -> Wish {
+pub fn Journey.heeded(self, wish: Wish) -> Wish {
+  claim identical(result, wish) or (@daze > 1 and identical(result, Wish { aim: wish.aim }))
+
   if @daze > 1 { Wish { aim: wish.aim } } else { wish }
 }
 
@@ -50,7 +52,7 @@ pub fn Journey.has_flower(self) -> Bool { @progress.flowers.has(@progress.garden
 // Lets one tick pass, and returns what happened in it.
 pub fn Journey.step(edit self, wish: Wish) -> List<Event> {
   spec before = old @world
-  spec next = before.after((old self).heeds(wish))
+  spec next = before.after((old self).heeded(wish))
   spec tumbles = next.mishap() is not none and not next.stones.has(:basilisk)
   spec leaves = next.is_through_gate() and not tumbles
   spec stays = not old @has_arrived and not leaves
@@ -114,8 +116,9 @@ pub fn Journey.step(edit self, wish: Wish) -> List<Event> {
 
   if @has_arrived { return [] }
   @progress.ticks += 1
+  heeded = @heeded(wish)
   @daze = max(@daze - 1, 0)
-  var events = @step_world(if @daze > 0 { Wish { aim: wish.aim } } else { wish })
+  var events = @step_world(heeded)
   if @world.is_at_flower() and not @has_flower() {
     @progress.flowers.push(@progress.garden)
     events.push(:picked_flower)

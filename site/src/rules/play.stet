@@ -14,10 +14,11 @@ fn wish_for(walk: Journey, presses: Presses, moves: Moves) -> Wish {
   claim result.stride == moves.stride and result.springs == moves.springs
   claim result.lowers_shades == presses.lower_shades() and result.is_spent == presses.are_spent()
 
+  // He glances once everything has moved, so that's the garden in which to help him aim.
+  unhelped = Wish { stride: moves.stride, springs: moves.springs, aim: moves.pointer }
   Wish {
-    stride: moves.stride,
-    springs: moves.springs,
-    aim: aim.steadied(walk.world, moves.pointer),
+    ..unhelped,
+    aim: aim.steadied(walk.world.after(walk.heeded(unhelped)), moves.pointer),
     lowers_shades: presses.lower_shades(),
     is_spent: presses.are_spent(),
   }

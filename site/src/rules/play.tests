@@ -1,7 +1,8 @@
 import ./garden { Garden }
 import ./gardens
 import ./geometry { point }
-import ./progress { Progress }
+import ./progress { GardenNumber, Progress }
+import ./stones { Subject }
 import ./things { Kind, Thing }
 import ./world { World }
 
@@ -100,4 +101,55 @@ test "however short presses overlap, each makes one stone" (acts: List<Act>) {
   }
 
   expect walk.stones_made == pressed
+}
+
+// The turn that the help gives his head, in degrees, and what he sees without it and with it.
+fn effect_of_help(take walk: Journey, moves: Moves) -> (F64, Subject?, Subject?) {
+  unhelped = walk.after(Wish { stride: moves.stride, springs: moves.springs, aim: moves.pointer })
+  var presses = Presses()
+  _ = tick(edit walk, edit presses, moves, 0)
+  (plain, helped) = (unhelped.world.him.look, walk.world.him.look)
+  turn = plain.perpendicular().dot(helped).atan2(plain.dot(helped)).to_degrees()
+  (turn.abs(), unhelped.world.gaze().target, walk.world.gaze().target)
+}
+
+fn expect_fair_help(walk: Journey, moves: Moves) {
+  (turn, without, with_help) = effect_of_help(walk, moves)
+  expect turn <= 1.4
+  expect turn == 0.0 or (without is none and with_help is some(:thing(_)))
+}
+
+fn springing_in(garden: GardenNumber, stride: Stride, ticks: Int) -> Journey {
+  var walk = Journey(Progress { garden })
+  for count in 0..ticks { _ = walk.step(Wish { stride, springs: count == 10 }) }
+  walk
+}
+
+test "as he springs toward the orchard's urns, the help neither saves him nor gets him caught" {
+  walk = springing_in(4, :right, each(30, 50, 70))
+  for y in 100..600 by 2 {
+    expect_fair_help(walk, Moves { stride: :right, pointer: point(1000, F64(y)) })
+  }
+}
+
+type Ticks = Int where 0 <= it < 150
+type Reach = Int where 0 <= it < 1400
+
+test "however he's moving, the help turns him by at most 1.4°, and only from nothing to a thing" (
+  garden: GardenNumber,
+  stride: Stride,
+  ticks: Ticks,
+  reach: Reach,
+  is_dazed: Bool,
+) {
+  set_time_limit(120s)
+  walk = Journey { ..springing_in(garden, stride, ticks), daze: if is_dazed { 50 } else { 0 } }
+
+  // These just miss the top corners of the things.
+  eye = walk.world.him.eye()
+  for id in 0..walk.world.ages.size {
+    bounds = walk.world.pose(id).bounds
+    look = (point(bounds.left, bounds.top - F64(ticks % 20)) - eye).unit()
+    expect_fair_help(walk, Moves { stride, springs: true, pointer: eye + look * F64(reach) })
+  }
 }
