@@ -11,14 +11,14 @@ const nudge = 0.001
 const most_nudges = 24
 
 // What he'd see from where he is, if he looked at the spot.
-spec fn seen_at(world: World, spot: Point) -> Subject? {
+pub spec fn seen_at(world: World, spot: Point) -> Subject? {
   sight = Ray { origin: world.him.eye(), direction: (spot - world.him.eye()).unit() }
   gaze.follow(sight, world.garden.scene(world.ages, world.him)).target
 }
 
 // The tangent of 1.4° is just over 0.0244. This says nothing of a pointer that's within a unit of
 // his eye, or of spots that are dozens of screens away.
-spec fn is_slight_turn(eye: Point, from: Point, to: Point) -> Bool {
+pub spec fn is_slight_turn(eye: Point, from: Point, to: Point) -> Bool {
   (before, after) = (from - eye, to - eye)
   is_in_range =
     eye.x.abs() <= 1e5 and eye.y.abs() <= 1e5 and from.x.abs() <= 1e5 and from.y.abs() <= 1e5

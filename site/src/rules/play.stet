@@ -4,6 +4,7 @@ import ./basilisk { Stride, Wish }
 import ./geometry { Point }
 import ./journey { Event, Journey }
 import ./presses { Presses }
+import ./world
 
 // All that the player is doing during a tick, apart from lowering his shades.
 pub data Moves { stride: Stride = :still, springs: Bool = false, pointer: Point = Point {} }
@@ -11,8 +12,19 @@ pub data Moves { stride: Stride = :still, springs: Bool = false, pointer: Point 
 spec fn stones_counted(presses: Presses) -> Int { presses.current.sum(press => press.stones) }
 
 fn wish_for(walk: Journey, presses: Presses, moves: Moves) -> Wish {
+  spec plain = Wish { stride: moves.stride, springs: moves.springs, aim: moves.pointer }
   claim result.stride == moves.stride and result.springs == moves.springs
   claim result.lowers_shades == presses.lower_shades() and result.is_spent == presses.are_spent()
+
+  // The help's limits hold of the glance that he really gives, once everything has moved.
+  claim if walk.world.after(walk.heeded(result)) returns next {
+    aim.is_slight_turn(next.him.eye(), moves.pointer, result.aim)
+      and (identical(result.aim, moves.pointer)
+        or (aim.seen_at(next, moves.pointer) is none
+          and aim.seen_at(next, result.aim) is some(:thing(_))))
+  } by {
+    world.looking_moves_nothing(walk.world, walk.heeded(plain), walk.heeded(result))
+  }
 
   // He glances once everything has moved, so that's the garden in which to help him aim.
   unhelped = Wish { stride: moves.stride, springs: moves.springs, aim: moves.pointer }

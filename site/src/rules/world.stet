@@ -219,3 +219,15 @@ pub fn World.after(self, wish: Wish) -> World {
 fn aged(ages: [Int], stones: Stones) -> List<Int> {
   List.filled_by(ages.size, id => if stones.has(:thing(id)) { ages[id] } else { ages[id] + 1 })
 }
+
+// Where he looks, and whether his shades are down, have no effect on where anything goes in that
+// tick. So a gaze can be worked out ahead of it.
+pub proof fn looking_moves_nothing(world: World, one: Wish, other: Wish) {
+  require one.stride == other.stride and one.springs == other.springs
+
+  claim if world.after(one) returns first and world.after(other) returns second {
+    identical(first.ages, second.ages)
+      and identical(first.him.position, second.him.position)
+      and identical(first.him.tail, second.him.tail)
+  }
+}
