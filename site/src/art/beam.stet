@@ -9,6 +9,19 @@ import ./brush { Brush, gold, ink, oval, white }
 const danger = 0xff3d55
 
 pub fn draw(brush: Brush, world: World, seconds: F64) {
+  // What's painted blazing is the world's blaze, from his eye, and never ends on anything awake.
+  claim before draw_blaze(_, eye, shown, _) {
+    identical(some(shown), world.blaze()) and identical(eye, world.him.eye())
+  }
+
+  claim before draw_blaze(_, _, shown, _) {
+    if shown.target is some(subject) { world.stones.has(subject) }
+  }
+
+  // The dotted line is his gaze, and one or the other is always painted.
+  claim before draw_dots(_, shown, _) { identical(shown, world.gaze()) }
+  claim if world.blaze() is none { draw_dots called } else { draw_blaze called }
+
   blaze = world.blaze() else return draw_dots(brush, world.gaze(), seconds)
 
   // When he has caught himself, that glance lingers to show how it happened.
