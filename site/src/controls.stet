@@ -63,6 +63,11 @@ pub fn lift_pointer(event: PointerEvent) {
   if event.touch { @glances.tap(event.time_stamp) }
 }
 
+// While another of the mouse's buttons is down, the pointer isn't said to be lifted.
+pub fn lift_button(event: PointerEvent) {
+  if event.button == 0 { release("pointer") }
+}
+
 // If both directions are held, the later one wins.
 fn stride() -> Stride {
   match @held.values().last_where(control => control is :left | :right) {

@@ -61,3 +61,24 @@ test "a second click counts afresh, however soon it comes" {
 
   expect stones(tab) == ["snail", "leaf"]
 }
+
+// A browser sends no pointerup until every button is up, so the mouseup is all that's heard.
+test "a short click doesn't sweep, though another of the mouse's buttons stays down" {
+  tab = watch_snail_until(1350ms)
+  tab.pointer_down()
+  wait(50ms)
+  tab.fire_event(player.garden, "mouseup")
+  wait(600ms)
+  expect stones(tab) == ["snail"]
+}
+
+test "a key that repeats while it's held is still one press" {
+  tab = watch_snail_until(1350ms)
+  tab.key_down("s")
+  wait(150ms)
+  tab.key_repeat("s")
+  wait(50ms)
+  tab.key_up("s")
+  wait(450ms)
+  expect stones(tab) == ["snail"]
+}
