@@ -105,6 +105,20 @@ pub fn Garden.gaze_of(self, him: Basilisk, ages: [Int]) -> Gaze {
 }
 
 pub fn Garden.terrain(self, ages: [Int], stones: Stones) -> Terrain {
+  // He can stand on every stone, and on nothing that's awake.
+  spec count = min(@things.size, ages.size)
+  claim every id in 0..count {
+    if stones.has(:thing(id)) {
+      any ledge in result.ledges { identical(ledge, @things[id].bounds(ages[id])) }
+    }
+  }
+
+  claim every ledge in result.ledges {
+    any id in 0..count {
+      stones.has(:thing(id)) and identical(ledge, @things[id].bounds(ages[id]))
+    }
+  }
+
   var ledges = List<Rect>()
   for id, thing in @things {
     if stones.has(:thing(id)) { ledges.push(thing.bounds(ages[id])) }

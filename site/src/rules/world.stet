@@ -95,6 +95,11 @@ pub fn World.mishap(self) -> Mishap? { @garden.mishap_at(@him.position) }
 pub fn World.is_gate_open(self) -> Bool { @garden.is_gate_open(@stones) }
 
 pub fn World.is_through_gate(self) -> Bool {
+  // He never gets past a gnome that's awake.
+  claim every id, thing in @garden.things {
+    if result and thing.kind == :gnome { @stones.has(:thing(id)) }
+  }
+
   @is_gate_open() and not @stones.has(:basilisk) and @garden.gateway().overlaps(@him.bounds())
 }
 
