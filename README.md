@@ -23,37 +23,57 @@ A dotted line shows where he's looking. It's gold when it ends on something that
 
 ## The rules, and what's proved
 
-**The gaze follows visible reflections, and affects only the first thing it meets that isn't a mirror.** It's proved that each stretch of the gaze stops at the nearest of the garden's obstacles, that it turns only at a mirror, and that its target is whatever its last stretch ends on. It's also proved that nothing else turns to stone, that nothing does unless the player lowers his shades, and that the target then always does, if he's awake and the press isn't spent (see below). The geometry (how far off a shape is, and the angle of a reflection), the listing of a garden's obstacles and the drawing of the gaze are only tested.
+The proofs are about single ticks, unless they say otherwise, and they reach from the presses down to the stones. The compiler checks that the page plays a tick only through `play.tick`, apart from the garden behind the title card, where it's proved that his shades stay up. A claim says nothing of a call that panics or never ends, and it isn't proved that none does. The proofs about the page's own code rest on Stet's experimental model of pages.
 
-**No more than three things are stone at once, and the oldest wakes first.** That's proved. So is that a stone lasts 1,200 ticks, which is six seconds, and that it wakes sooner only to make room for a fourth. Restarting or leaving a garden begins again with no stones.
+**The gaze follows visible reflections, and affects only the first thing it meets that isn't a mirror.**
+- Proved: the gaze can meet every wall, hedge, bank, bramble and mirror of the garden, every thing that's on the screen, and every part of him, and nothing else. Each stretch stops at the nearest of those, leaving aside what it set out from. It turns only at a mirror, and its target is whatever its last stretch ends on.
+- Proved: nothing else turns to stone, and nothing does unless the player lowers his shades. The target then always does, unless he's stone or dazed, or the press is spent (see below).
+- Only tested: how far off a shape is, the angle of a reflection, and the shapes of the mirrors, the things and him. The tests use generated shapes, and walk along the gaze from generated spots in all eight gardens.
 
-**Everything resumes with the motion it had before.** A thing's place and speed depend only on how long it has been awake. It's proved that a tick of a garden leaves that count alone for a stone, and adds one for anything else. It's also proved that such a tick changes nothing about the basilisk while he's stone, including his speed. The paths themselves, and that a statue isn't sent back to the start, are only tested.
+**No more than three things are stone at once, and the oldest wakes first.**
+- Proved: all of that. A tick makes one stone at most, and it lasts 1,200 ticks. It wakes sooner only if it's the oldest of three, and a fourth thing has become stone on that tick. Restarting or leaving a garden begins again with no stones.
+- Only tested: that 1,200 ticks take six seconds on the page.
 
-**A press shorter than a quarter of a second makes one stone at most.** Once a click, S or ↓ has made a stone, it's spent. It makes no other, himself included, unless it's still held a quarter of a second after it began, and from then on it sweeps. A lifted finger makes one stone at most. Each new press counts afresh, however soon it comes. It's proved that no press has a second stone counted against it until it has been timed at a quarter of a second, that a new press always leaves him free to make a stone, and that a garden's tick makes no stone when it's told that the press is spent. Timing a press, the start of its sweep, and the page's code that joins the presses to the ticks are only tested.
+**Everything resumes with the motion it had before.** A thing's place and speed depend only on how long it has been awake.
+- Proved: a tick leaves that count alone for a stone, and adds one for anything else. While he stays stone, a tick changes nothing about him, including his speed, and neither sends him back to the start nor lets him through the gate.
+- Only tested: the paths themselves, and how he moves once he's awake.
 
-**A blazing beam is never drawn ending on a thing that's awake.** When he catches his reflection, the beam that lingers is the glance that caught him: red, from his eye by each mirror and back, and unchanged until it fades. Things that pass through it are left alone. It's proved that the gaze that's chosen to blaze never ends on anything awake, him included, and that on the tick when he or a thing turns to stone, it's the glance that did it. It's also proved that no tick of a garden changes the blaze while he stays stone. Painting it, with its color and its fading, is only tested.
+**A press shorter than a quarter of a second makes one stone at most.** Once a click, S or ↓ has made a stone, it's spent. It makes no other, himself included, unless it's still held a quarter of a second after it began, and from then on it sweeps. A lifted finger makes one stone at most. Each new press counts afresh, however soon it comes.
+- Proved: every stone needs a press that isn't spent, and is counted against it, except that catching himself ends all the presses. No press has a second stone counted against it until it has been timed at a quarter of a second. It's timed from when it began, and only at a frame that finds it still held.
+- Proved, over any number of ticks from any point in a walk: a lone press makes one stone at most, if no frame finds it held for a quarter of a second.
+- Proved: a new press is never spent, and one that a frame finds held for a quarter of a second does sweep, unless he's stone or dazed.
+- Only tested: the handlers that report presses and releases, and the times that they and the frames are given. A press counts as held until the browser reports its release.
 
-Everything else is only tested: running and landing, gates, flowers, the picture, saving and the controls. A robot in the tests crosses each garden and picks its flower, which shows that it can be done but not how hard it is. No test listens to the sounds.
+**A blazing beam is never drawn ending on a thing that's awake.** When he catches his reflection, the beam that lingers is the glance that caught him: red, from his eye by each mirror and back, and unchanged until it fades. Things that pass through it are left alone.
+- Proved: the gaze that's handed over to be painted blazing never ends on anything awake, him included. While he's stone, it's always the glance that caught him. Otherwise there's one just while his shades are down. It's his gaze, or if that ends on something awake, the glance that made the newest stone, and it's missing then only if nothing is stone. With no blaze, the dotted line is his gaze.
+- Only tested: the painting itself, with its path, its color and its fading.
+
+**The help with aiming turns his head by at most 1.4°, and only from nothing to a thing.** So it never saves him from his reflection, or shows it to him.
+- Proved: both, as seen from where he is when he glances. The bound leaves out a pointer that's within one unit of his eye, or dozens of screens away.
+- Only tested: that it does help.
+
+It's also proved that a thing is something to stand on just while it's stone, and that he never gets through a gate while a gnome is awake. Everything else is only tested: running and landing, flowers, the picture, saving and the controls. A robot in the tests crosses each garden and picks its flower, which shows that it can be done but not how hard it is. No test listens to the sounds. None of these rules is left to a check at run time.
 
 ## Where the brief was silent
 
 - If he catches his reflection, he's one of the three stones, for the same six seconds. The game runs at three times its speed until he wakes, and it then takes a new press to lower his shades.
 - A stone blocks the gaze. Staring at it doesn't make it last longer, but one that he's still staring at when it wakes turns to stone again, as the newest, unless the press is spent.
-- A press keeps his shades down for at least 0.12 seconds of play, spent or not. If a spent gaze falls on something that's awake, the blaze goes to the stone that he has just made instead, from wherever his eye now is.
+- A press keeps his shades down for at least 0.12 seconds of play, spent or not. If a spent gaze falls on something that's awake, the blaze goes to the newest stone instead. It's drawn from wherever his eye now is, so if he's moving, its first stretch may not be a true line of sight.
 - The quarter of a second is real time, even while the game runs fast. Presses that overlap may each make a stone, and a stone counts against the newest one that isn't spent.
 - Banks, hedges, walls and brambles stop the gaze. It passes in front of flowers, gates, ropes and trimmings. Only an urn's round belly reflects, and a thing is met at the edge of the box around it.
 - He can slither through an urn. While his eye is inside one, his gaze leaves it unreflected, though it bounces off that urn if it comes back. In the Urn Orchard that's while he stands between x = 964 and 1056.
 - A reflection can catch any part of him, even where his tail dips into the pond that he's looking at.
 - The gaze fades at its twelfth mirror, and doesn't reach a thing that's wholly off the screen.
-- If he'd only just miss a thing, he turns his head by up to 1.4° to see it. That never saves him from his own reflection.
+- If he'd only just miss a thing, he turns his head a little to see it.
 - A stone holds him only from above, so he can spring up through one.
 - A gnome holds the gate shut for as long as he's awake. Water and brambles send the basilisk back to the start of the garden, and cost only time.
+- After that, a restart or a change of garden, he's dazed for 0.55 seconds. He looks about, but doesn't move or lower his shades, so a press that's over by then does nothing. If he tumbles or leaves on the very tick of a glance, its stone is made but no blaze is seen.
 - The picture is a keepsake, so it shows more than three stones: each thing that he petrified, once, in its latest pose. Tall fountains are cut down to fit.
 - The browser remembers the walk as it stood at the last gate, the best time, and whether the sound is off.
 
 ## The code
 
-- site/src/rules has the game, with no vars or views. The claims are in stones.stet, gaze.stet, presses.stet and world.stet, and the levels are in gardens.stet.
+- site/src/rules has the game, with no vars or views. A tick goes from play.stet through journey.stet to world.stet. `stet prove --list-claims` lists the claims, and the levels are in gardens.stet.
 - site/src/art draws it. There are no image or sound files.
 - site/src has the page's state, controls and views.
 

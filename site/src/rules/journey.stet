@@ -94,6 +94,7 @@ pub fn Journey.step(edit self, wish: Wish) -> List<Event> {
     @daze == (if tumbles { 110 } else { max(old @daze - 1, 0) })
   }
 
+  // Every stone is counted, and each needs a press that isn't spent.
   spec makes_stone = not old @has_arrived and any subject: Subject { next.stones.is_fresh(subject) }
   claim @stones_made == old @stones_made + (if makes_stone { 1 } else { 0 })
 
@@ -107,7 +108,7 @@ pub fn Journey.step(edit self, wish: Wish) -> List<Event> {
     if @world.gaze().target is some(subject) { @world.stones.has(subject) }
   }
 
-  // The page is told of a stone just when one is made.
+  // The page is told of a stone just when one is made, unless he leaves the garden on that tick.
   claim every subject: Subject {
     result.has(:petrified(subject)) == (stays and next.stones.is_fresh(subject))
   }

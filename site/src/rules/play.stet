@@ -52,6 +52,7 @@ pub fn tick(edit walk: Journey, edit presses: Presses, moves: Moves, now: F64) -
         or stones_counted(presses) == stones_counted(timed) + 1)
   }
 
+  // Counting a stone changes nothing else about the presses.
   claim if not result.has(:petrified(:basilisk)) {
     presses.current.size == timed.current.size and every i, press in presses.current {
       was = timed.current[i]

@@ -181,6 +181,7 @@ pub fn World.step(edit self, wish: Wish) {
     identical(@blaze(), old @blaze())
   }
 
+  // The glance that's kept is replaced only by one that makes a stone.
   claim if any subject: Subject { @stones.is_fresh(subject) } {
     identical(@last_strike, some(@gaze()))
   } else {
