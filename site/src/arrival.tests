@@ -39,3 +39,12 @@ test "playing again starts from nothing, and the next picture is of an empty law
   expect tab.is_visible("On show: nothing at all.")
   expect not is_gray(color_at(tab, 633, 391, canvas: css("#picture")))
 }
+
+test "the picture can be seen again after a reload" {
+  tab = player.start_in_garden(8, fields: `"sculptures": [{"garden": 0, "id": 4, "age": 5}]`)
+  go_around(tab)
+  tab.reload()
+  tab.click("See his last picture")
+  expect tab.is_visible("On show: 1 snail.")
+  expect is_gray(color_at(tab, 633, 391, canvas: css("#picture")))
+}

@@ -57,3 +57,13 @@ test "the garden and its hint fit a phone that's held either way" {
   hint = tab.bounding_box(css(".hint"))
   expect not tab.overflows_horizontally(css("html")) and hint.y + hint.height <= F64(height)
 }
+
+test "on a tablet, a last tap where Spring was doesn't dismiss the picture" {
+  set_time_limit(120s)
+  tab = start_on_touch_screen(1180, 820)
+  spring = tab.bounding_box("Spring")
+  player.go_around(tab, gardens: 8)
+  tab.finger_down(css("html"), spring.x + 32.0, spring.y + 16.0)
+  tab.finger_up()
+  expect tab.is_visible("Save the picture")
+}
