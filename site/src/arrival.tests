@@ -1,4 +1,4 @@
-import test_tabs { css, role, wait }
+import test_tabs { BrowserTab, css, role, wait }
 import ./player { color_at, glance_at, go_around, hold_for, is_gray, start_playing, stones }
 
 with test_tabs
@@ -47,4 +47,46 @@ test "the picture can be seen again after a reload" {
   tab.click("See his last picture")
   expect tab.is_visible("On show: 1 snail.")
   expect is_gray(color_at(tab, 633, 391, canvas: css("#picture")))
+}
+
+type Move = reload | play | pass_gate
+
+// Takes the move if the screen offers it. `play` takes the first of its buttons that's there.
+fn make(tab: BrowserTab, move: Move) {
+  match move {
+    :reload => tab.reload()
+    :play => {
+      wait(2s)
+      labels = ["Play again", "Start afresh", "Set off"]
+      if labels.first_where(label => tab.count(role(:button, label)) > 0) is some(label) {
+        tab.click(label)
+      }
+    }
+    :pass_gate => if tab.count(role(:button, "Pause")) > 0 { go_around(tab) }
+  }
+}
+
+test "whatever is done short of arriving again, the last picture is kept" {
+  set_time_limit(120s)
+  tab = player.start_in_garden(8, fields: `"flowers": [2], "self_portraits": 1`)
+  tab.set_frame_rate(4)
+  go_around(tab)
+  caption = tab.texts(css(".arrival div"))
+  for move in [each(Move.reload, :play), each(Move.reload, :play, :pass_gate)] { make(tab, move) }
+  tab.reload()
+  tab.click("See his last picture")
+  expect tab.texts(css(".arrival div")) == caption
+}
+
+// It tries every button, so it doesn't matter which of them a screen puts under the player's thumb.
+test "nothing that's pressed in the first moments dismisses the picture" {
+  set_time_limit(120s)
+  tab = player.start_in_garden(8)
+  go_around(tab)
+  wait(each(0s, 1s))
+  for box in tab.bounding_boxes(css("button")) {
+    tab.finger_down(css("html"), box.x + box.width / 2.0, box.y + box.height / 2.0)
+    tab.finger_up()
+    expect tab.is_visible("On show: nothing at all.")
+  }
 }
