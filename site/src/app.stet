@@ -32,7 +32,7 @@ view Page() {
         <p class="hint" role="status">{game.walk.world.garden.hint}</p>
         <TouchPad/>
       }
-      :arrived => <Arrival progress={game.walk.progress}/>
+      :arrived(progress) => <Arrival progress={progress}/>
     }
     if game.phase == :paused { <PauseMenu/> }
   </main>

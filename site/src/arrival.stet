@@ -7,6 +7,7 @@ import ./art/scene
 import ./game
 import ./rules/gardens
 import ./rules/progress { Progress, minutes_and_seconds }
+import ./saves
 
 // It's this wide on any screen, so that it's worth saving from a small one too.
 const picture_pixels = 2560
@@ -23,6 +24,14 @@ action save_picture() {
 }
 
 pub view Arrival(progress: Progress) {
+  // "Play again" may appear under a thumb that's still tapping the arrow buttons.
+  var has_settled = false
+
+  task settle {
+    await sleep(2s)
+    @has_settled = true
+  }
+
   catalog = if progress.sculpture_count() == 0 {
     "nothing at all"
   } else {
@@ -48,7 +57,13 @@ pub view Arrival(progress: Progress) {
     <button class="primary" on.click={save_picture()}>
       <Icon name={icons.download}/>"Save the picture"
     </button>
-    <button on.click={game.start()}>"Play again"</button>
+    if saves.unfinished is some(unfinished) {
+      <button on.click={game.start(from: unfinished)}>
+        "Back to garden {unfinished.garden + 1}"
+      </button>
+    } else {
+      <button disabled={not @has_settled} on.click={game.start()}>"Play again"</button>
+    }
   </footer>
   <toasts.ToastList/>
 }

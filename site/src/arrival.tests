@@ -32,6 +32,7 @@ test "playing again starts from nothing, and the next picture is of an empty law
   wait(1200ms)
   glance_at(tab, 960, 573)
   go_around(tab, gardens: 8)
+  wait(1400ms)
   tab.click("Play again")
   expect tab.texts(css("h1")) == ["1 of 8 The Lily Pond"]
     and tab.texts(role(:timer)) == ["0:00 late"]
@@ -89,4 +90,12 @@ test "nothing that's pressed in the first moments dismisses the picture" {
     tab.finger_up()
     expect tab.is_visible("On show: nothing at all.")
   }
+}
+
+test "looking at the last picture doesn't cost him a walk that's under way" {
+  tab = test_tabs.open_tab("/")
+  tab.store(:local, "basilisk", `{"unfinished": {"garden": 2}, "finished": {"garden": 7}}`)
+  tab.click("See his last picture")
+  tab.click("Back to garden 3")
+  expect tab.texts(css("h1")) == ["3 of 8 The Fountain Court"]
 }

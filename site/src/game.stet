@@ -12,7 +12,7 @@ import ./sound
 // He's stone for as long as anything else is, but nobody wants to watch that for six seconds.
 const statue_speedup = 3.0
 
-pub type Phase = title | playing | paused | arrived
+pub type Phase = title | playing | paused | arrived(Progress)
 
 pub var phase = Phase.title
 pub var walk = Journey(Progress {})
@@ -25,6 +25,8 @@ pub fn start(from: Progress = Progress {}) {
   @walk = Journey(from)
   resume()
 }
+
+pub fn show_picture(of: Progress) { @phase = :arrived(of) }
 
 pub fn pause() {
   if @phase == :playing { @phase = :paused }
@@ -67,7 +69,7 @@ pub fn advance(seconds: F64, now: F64) {
         events = controls.play_tick(edit @walk, now)
         for event in events { react_to(event) }
       }
-      :paused | :arrived => {}
+      :paused | :arrived(_) => {}
     }
   }
 }
@@ -83,8 +85,8 @@ fn react_to(event: Event) {
   @flourishes.show(event, @walk)
   sound.play(event)
   if @walk.has_arrived {
-    saves.finish(@walk.progress.ticks)
-    @phase = :arrived
+    saves.finish(@walk.progress)
+    show_picture(@walk.progress)
   } else if event == :left_garden {
     saves.keep(@walk.progress)
   }

@@ -22,6 +22,9 @@ pub view TitleCard() {
       } else {
         <button class="primary" autofocus on.click={game.start()}>"Set off"</button>
       }
+      if saves.finished is some(finished) {
+        <button on.click={game.show_picture(finished)}>"See his last picture"</button>
+      }
     </div>
     if saves.best_ticks is some(ticks) {
       <p class="best">"At his most punctual, he was {minutes_and_seconds(ticks)} late."</p>

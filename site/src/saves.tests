@@ -43,3 +43,10 @@ test "a saved walk in a garden that doesn't exist is ignored" {
   tab.reload()
   expect tab.is_visible("Set off")
 }
+
+test "he arrives and can play again, though the browser can't save" {
+  tab = start_in_garden(8)
+  tab.set_storage_full(true)
+  go_around(tab)
+  expect tab.is_visible("On show: nothing at all.") and tab.is_visible("Play again")
+}
