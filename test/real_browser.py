@@ -129,6 +129,19 @@ class WipedCanvases(unittest.TestCase):
         reset_graphics()
         tab.expect_soon(f"{sky} == '{before}'")
 
+    def test_every_screen_looks_as_it_did_after_each_wipe(self):
+        # In the first garden, these are on the sky, both banks and the gate, where nothing moves.
+        spots = [(1100, 20), (300, 690), (1000, 690), (1149, 560)]
+        colors = f"[{', '.join(color_at(x, y) for x, y in spots)}].join(' ')"
+        for clicks in [[], ["Set off"], ["See his last picture"]]:
+            with self.subTest(clicks=clicks):
+                open_page(*clicks)
+                tab.expect_soon(f"{colors}.endsWith(',255')")
+                before = tab.evaluate(colors)
+                for _ in range(2):
+                    reset_graphics()
+                    tab.expect_soon(f"{colors} == '{before}'")
+
 
 if __name__ == "__main__":
     unittest.main()
