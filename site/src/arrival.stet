@@ -12,6 +12,13 @@ import ./saves
 // It's this wide on any screen, so that it's worth saving from a small one too.
 const picture_pixels = 2560
 
+fn show(canvas: HTMLCanvasElement, progress: Progress) {
+  picture.draw(scene.fit(canvas, picture_pixels), progress)
+
+  // The browser wipes it when its graphics driver restarts.
+  canvas.on_contextrestored(_ => picture.draw(scene.fit(canvas, picture_pixels), progress))
+}
+
 action save_picture() {
   skip if running
 
@@ -42,7 +49,7 @@ pub view Arrival(progress: Progress) {
     id="picture"
     role="img"
     aria-label="The basilisk at the party, with his sculptures on plinths behind him"
-    on.mount={picture.draw(scene.fit(element, picture_pixels), progress)}
+    on.mount={show(element, progress)}
   ></canvas>
   <footer class="arrival">
     <div>

@@ -6,6 +6,9 @@ import ./art/scene
 import ./controls
 import ./game
 
+// How often the browser has wiped its canvases, as it does when its graphics driver restarts.
+var wipes = 0
+
 // The width that gives one of the canvas's pixels to each of the screen's, within reason.
 fn pixels_for(canvas: HTMLCanvasElement) -> Int {
   (F64(canvas.client_width) * window.device_pixel_ratio).to_int_clamped(320, 2560)
@@ -21,12 +24,13 @@ fn draw_frame(brush: Brush, layers: scene.Layers, seconds: F64) {
 }
 
 fn animate(canvas: HTMLCanvasElement) {
+  canvas.on_contextrestored(_ => @wipes += 1)
   var last_frame = await Window.next_frame()
   loop {
-    (number, pixels) = (game.walk.progress.garden, pixels_for(canvas))
+    (number, pixels, wipe) = (game.walk.progress.garden, pixels_for(canvas), @wipes)
     brush = scene.fit(canvas, pixels)
     layers = scene.Layers(game.walk.world.garden, Hour.all[number], pixels)
-    while number == game.walk.progress.garden and pixels == pixels_for(canvas) {
+    while number == game.walk.progress.garden and pixels == pixels_for(canvas) and wipe == @wipes {
       draw_frame(brush, layers, last_frame / 1000.0)
       now = await Window.next_frame()
 
