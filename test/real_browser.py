@@ -143,5 +143,22 @@ class WipedCanvases(unittest.TestCase):
                     tab.expect_soon(f"{colors} == '{before}'")
 
 
+def watch_snail():
+    """Starts a walk, and points at the snail. A glance then petrifies it, or a leaf in the way."""
+    open_page("Set off")
+    box = tab.evaluate("document.querySelector('canvas').getBoundingClientRect().toJSON()")
+    spot = {"x": box["x"] + box["width"] * 960 / 1280, "y": box["y"] + box["height"] * 573 / 720}
+    tab.call("Input.dispatchMouseEvent", type="mouseMoved", **spot)
+    return spot
+
+
+class Devices(unittest.TestCase):
+    def test_the_key_that_lowers_his_shades_works_on_a_colemak_keyboard(self):
+        watch_snail()
+        for change in ["keyDown", "keyUp"]:
+            tab.call("Input.dispatchKeyEvent", type=change, code="KeyS", key="r")
+        tab.expect_soon("document.querySelector('.stones .taken')")
+
+
 if __name__ == "__main__":
     unittest.main()
