@@ -17,6 +17,9 @@ claim never uses Presses.tick except [play.tick]
 claim never uses Presses.count_stone except [play.tick]
 
 fn press_key(event: KeyEvent) {
+  // Whatever letter a keyboard gives it, a key that moves him or his shades does nothing else.
+  claim if controls.hold called { commands.press_key never called }
+
   if game.phase != :playing { return }
   controls.press_key(event)
   commands.press_key(event)
