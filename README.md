@@ -69,6 +69,7 @@ It's also proved that a thing is something to stand on just while it's stone, an
 - A gnome holds the gate shut for as long as he's awake. Water and brambles send the basilisk back to the start of the garden, and cost only time.
 - After that, a restart or a change of garden, he's dazed for 0.55 seconds. He looks about, but doesn't move or lower his shades, so a press that's over by then does nothing. If he tumbles or leaves on the very tick of a glance, its stone is made but no blaze is seen.
 - The picture is a keepsake, so it shows more than three stones: each thing that he petrified, once, in its latest pose. Tall fountains are cut down to fit.
+- A, D, W and S go by their places on the keyboard, and R and M by their letters. If a keyboard puts R or M on one of those places, as Colemak does, that key only moves him or his shades.
 - The browser remembers the walk as it stood at the last gate, the best time, and whether the sound is off. It keeps the picture until he next arrives, and the title card offers it.
 - "Play again" can't be pressed for two seconds, so that a last tap at the arrow buttons doesn't dismiss the picture.
 

@@ -21,8 +21,7 @@ fn press_key(event: KeyEvent) {
   claim if controls.hold called { commands.press_key never called }
 
   if game.phase != :playing { return }
-  controls.press_key(event)
-  commands.press_key(event)
+  if not controls.press_key(event) { commands.press_key(event) }
 }
 
 view Page() {

@@ -41,11 +41,13 @@ pub fn release_all() {
   @glances = Presses()
 }
 
-pub fn press_key(event: KeyEvent) {
-  if event.ctrl or event.meta or event.alt { return }
-  control = control_for(event.code) else return
+// Returns whether the key is one of his controls.
+pub fn press_key(event: KeyEvent) -> Bool {
+  if event.ctrl or event.meta or event.alt { return false }
+  control = control_for(event.code) else return false
   event.prevent_default()
   if not event.repeat { hold(event.code, control, event.time_stamp) }
+  true
 }
 
 pub fn move_pointer(event: PointerEvent) {
