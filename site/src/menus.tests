@@ -49,3 +49,11 @@ test "going around a garden leads to the next, a minute later" {
   expect tab.texts(role(:timer)) == ["1:00 late"]
   expect is_he_at(tab, 150, 620)
 }
+
+test "the game stays paused while Esc is held" {
+  tab = start_playing()
+  tab.key_down("escape")
+  tab.key_repeat("escape")
+  tab.key_up("escape")
+  expect tab.is_visible("Catching his breath")
+}
