@@ -1,4 +1,5 @@
 import test_tabs { css, role, wait }
+import ./commands
 import ./player { go_around, hold_for, is_he_at, start_playing }
 
 with test_tabs
@@ -56,4 +57,21 @@ test "the game stays paused while Esc is held" {
   tab.key_repeat("escape")
   tab.key_up("escape")
   expect tab.is_visible("Catching his breath")
+}
+
+test "a command's key acts once however long it's held, in play or in the pause menu" {
+  set_time_limit(120s)
+  key = commands.all[each(0..commands.all.size)].keys
+  tab = start_playing()
+  if each(false, true) { tab.click("Pause") }
+  tab.key_down(key)
+
+  // A second restart would wake this stone.
+  wait(600ms)
+  if not tab.is_visible("Catching his breath") { player.glance_at(tab, 960, 573) }
+  before = tab.screen()
+  for _ in 0..3 {
+    tab.key_repeat(key)
+    expect tab.screen() == before
+  }
 }
