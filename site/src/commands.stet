@@ -15,6 +15,7 @@ var listener = shortcuts.Listener()
 
 pub fn press_key(event: KeyEvent) {
   command = @listener.press(event, all) else return
+  if event.repeat { return }
   match command {
     :pause => game.pause()
     :restart => game.restart_garden()

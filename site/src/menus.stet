@@ -48,7 +48,12 @@ view Instructions() {
 }
 
 pub view PauseMenu() {
-  <dialog.Dialog aria-label="Paused" on.close={game.resume()}>
+  // The Esc that opened it may still be held.
+  <dialog.Dialog
+    aria-label="Paused"
+    on.close={game.resume()}
+    on.keydown.escape={if event.repeat { event.prevent_default() }}
+  >
     <div class="stack">
       <h2>"Catching his breath"</h2>
       <Instructions/>
