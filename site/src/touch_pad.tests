@@ -67,3 +67,14 @@ test "on a tablet, a last tap where Spring was doesn't dismiss the picture" {
   tab.finger_up()
   expect tab.is_visible("Save the picture")
 }
+
+test "a finger that's lifted from the snail petrifies it, though another rests on the sky" {
+  tab = start_on_touch_screen(1280, 800)
+  scale = scale_of(tab, garden)
+  tab.finger_down(garden, 960.0 * scale, 573.0 * scale)
+  tab.finger_down(garden, 100.0 * scale, 100.0 * scale, finger: 2)
+  wait(1200ms)
+  tab.finger_up()
+  wait(200ms)
+  expect stones(tab) == ["snail"]
+}
