@@ -1,5 +1,6 @@
 import test_tabs { BrowserTab, css, open_blank_tab, wait }
 import ./player { garden, is_he_at, scale_of, stones }
+import ./rules/geometry { point }
 
 with test_tabs
 
@@ -77,4 +78,27 @@ test "a finger that's lifted from the snail petrifies it, though another rests o
   tab.finger_up()
   wait(200ms)
   expect stones(tab) == ["snail"]
+}
+
+type Intrusion = lands_first | lands_second | slides_after_lift | lands_after_lift
+
+test "he glances where a finger is lifted and nowhere else, whatever another finger does" {
+  set_time_limit(120s)
+  (intrusion, is_on_snail) = (Intrusion.all[each(0..4)], each(true, false))
+  tab = start_on_touch_screen(1280, 800)
+  scale = scale_of(tab, garden)
+  (snail, sky) = (point(960, 573) * scale, point(100, 100) * scale)
+  (aim, other) = if is_on_snail { (snail, sky) } else { (sky, snail) }
+  wait(1200ms)
+  if intrusion is :lands_first | :slides_after_lift {
+    tab.finger_down(garden, other.x, other.y, finger: 2)
+  }
+
+  tab.finger_down(garden, aim.x, aim.y)
+  if intrusion == :lands_second { tab.finger_down(garden, other.x, other.y, finger: 2) }
+  tab.finger_up()
+  if intrusion == :slides_after_lift { tab.finger_move(garden, other.x + 4.0, other.y, finger: 2) }
+  if intrusion == :lands_after_lift { tab.finger_down(garden, other.x, other.y, finger: 2) }
+  wait(300ms)
+  expect stones(tab) == (if is_on_snail { ["snail"] } else { [] })
 }
