@@ -19,7 +19,7 @@ It's a web page that draws on a 2D canvas, written in Stet. Stet's pages are exp
 | lower his shades | a click, S or ↓, which you can hold to sweep his gaze about |
 | pause, restart the garden, or turn off the sound | Esc, R and M |
 
-A dotted line shows where he's looking. It's gold when it ends on something that can be stone, and red when that's him. On a touch screen, arrow buttons move him, a finger aims, and he glances when it's lifted. If a garden is too hard, the pause menu lets him go around it, a minute later.
+A dotted line shows where he's looking. It's gold when it ends on something that can be stone, and red when that's him. On a touch screen, arrow buttons move him, a finger aims, and he glances at the spot where it's lifted. If a garden is too hard, the pause menu lets him go around it, a minute later.
 
 ## The rules, and what's proved
 

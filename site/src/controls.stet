@@ -24,6 +24,10 @@ var glances = Presses()
 
 pub var pointer = point(560, 400)
 
+// A lifted finger keeps his aim until its glance is over, whatever other fingers do.
+var lifted_at = Point {}
+var lift_ticks = 0
+
 pub fn hold(holder: Str, control: Control, now: F64) {
   if control == :shades { return @glances.hold(holder, now) }
   @held[holder] = control
@@ -38,6 +42,7 @@ pub fn release(holder: Str) {
 pub fn release_all() {
   @held = Map<Text, Control>()
   @spring_ticks = 0
+  @lift_ticks = 0
   @glances = Presses()
 }
 
@@ -62,7 +67,11 @@ pub fn press_pointer(event: PointerEvent) {
 // A finger can't hover, so it aims while it's down, and he glances when it's lifted.
 pub fn lift_pointer(event: PointerEvent) {
   release("pointer")
-  if event.touch { @glances.tap(event.time_stamp) }
+  if not event.touch { return }
+  move_pointer(event)
+  @lifted_at = @pointer
+  @lift_ticks = tap_ticks
+  @glances.tap(event.time_stamp)
 }
 
 // While another of the mouse's buttons is down, the pointer isn't said to be lifted.
@@ -81,7 +90,9 @@ fn stride() -> Stride {
 
 // Plays one tick of the walk, in the frame whose time is `now`.
 pub fn play_tick(edit walk: Journey, now: F64) -> List<Event> {
-  moves = Moves { stride: stride(), springs: @spring_ticks > 0, pointer: @pointer }
+  aim = if @lift_ticks > 0 { @lifted_at } else { @pointer }
+  moves = Moves { stride: stride(), springs: @spring_ticks > 0, pointer: aim }
+  @lift_ticks = max(@lift_ticks - 1, 0)
   @spring_ticks = max(@spring_ticks - 1, 0)
   play.tick(edit walk, edit @glances, moves, now)
 }
