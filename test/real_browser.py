@@ -159,6 +159,15 @@ class Devices(unittest.TestCase):
             tab.call("Input.dispatchKeyEvent", type=change, code="KeyS", key="r")
         tab.expect_soon("document.querySelector('.stones .taken')")
 
+    def test_a_click_counts_while_the_right_button_is_held(self):
+        spot = watch_snail()
+        for change, button, buttons in [
+            ("mousePressed", "right", 2), ("mousePressed", "left", 3),
+            ("mouseReleased", "left", 2), ("mouseReleased", "right", 0),
+        ]:
+            tab.call("Input.dispatchMouseEvent", type=change, button=button, buttons=buttons, **spot)
+        tab.expect_soon("document.querySelector('.stones .taken')")
+
 
 if __name__ == "__main__":
     unittest.main()
