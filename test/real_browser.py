@@ -3,6 +3,7 @@
 import fcntl
 import functools
 import http.server
+import itertools
 import json
 import os
 import shutil
@@ -152,6 +153,16 @@ def watch_snail():
     return spot
 
 
+def use_buttons(spot, order):
+    """Presses each button when it's first named, and lets it go when it's named again."""
+    held = 0
+    for button in order:
+        bit = {"left": 1, "right": 2, "middle": 4}[button]
+        held ^= bit
+        change = "mousePressed" if held & bit else "mouseReleased"
+        tab.call("Input.dispatchMouseEvent", type=change, button=button, buttons=held, **spot)
+
+
 class Devices(unittest.TestCase):
     def test_the_key_that_lowers_his_shades_works_on_a_colemak_keyboard(self):
         watch_snail()
@@ -160,13 +171,15 @@ class Devices(unittest.TestCase):
         tab.expect_soon("document.querySelector('.stones .taken')")
 
     def test_a_click_counts_while_the_right_button_is_held(self):
-        spot = watch_snail()
-        for change, button, buttons in [
-            ("mousePressed", "right", 2), ("mousePressed", "left", 3),
-            ("mouseReleased", "left", 2), ("mouseReleased", "right", 0),
-        ]:
-            tab.call("Input.dispatchMouseEvent", type=change, button=button, buttons=buttons, **spot)
+        use_buttons(watch_snail(), ["right", "left", "left", "right"])
         tab.expect_soon("document.querySelector('.stones .taken')")
+
+    def test_a_click_counts_however_it_overlaps_another_button(self):
+        for other in ["right", "middle"]:
+            for order in sorted(set(itertools.permutations(["left", "left", other, other]))):
+                with self.subTest(order=order):
+                    use_buttons(watch_snail(), order)
+                    tab.expect_soon("document.querySelector('.stones .taken')")
 
 
 if __name__ == "__main__":
