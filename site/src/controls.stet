@@ -28,6 +28,9 @@ pub var pointer = point(560, 400)
 var lifted_at = Point {}
 var lift_ticks = 0
 
+// Whether any of the mouse's other buttons has been pressed since the pointer last went down.
+var has_other_button = false
+
 pub fn hold(holder: Str, control: Control, now: F64) {
   if control == :shades { return @glances.hold(holder, now) }
   @held[holder] = control
@@ -61,6 +64,7 @@ pub fn move_pointer(event: PointerEvent) {
 
 pub fn press_pointer(event: PointerEvent) {
   move_pointer(event)
+  @has_other_button = false
   if event.button == 0 and not event.touch { hold("pointer", :shades, event.time_stamp) }
 }
 
@@ -74,7 +78,15 @@ pub fn lift_pointer(event: PointerEvent) {
   @glances.tap(event.time_stamp)
 }
 
-// While another of the mouse's buttons is down, the pointer isn't said to be lifted.
+// While another of the mouse's buttons is down, the pointer isn't said to be pressed or lifted.
+pub fn press_button(event: PointerEvent) {
+  if event.button != 0 {
+    @has_other_button = true
+  } else if @has_other_button {
+    hold("pointer", :shades, event.time_stamp)
+  }
+}
+
 pub fn lift_button(event: PointerEvent) {
   if event.button == 0 { release("pointer") }
 }

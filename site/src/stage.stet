@@ -50,6 +50,7 @@ pub view Stage() {
     on.pointermove={controls.move_pointer(event)}
     on.pointerdown={controls.press_pointer(event)}
     on.pointerup={controls.lift_pointer(event)}
+    on.mousedown={controls.press_button(event)}
     on.mouseup={controls.lift_button(event)}
     on.pointercancel={controls.release("pointer")}
     on.contextmenu={event.prevent_default()}
