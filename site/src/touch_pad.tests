@@ -53,7 +53,7 @@ test "a touch that's interrupted stops him, and petrifies nothing" {
 }
 
 test "the garden and its hint fit a phone that's held either way" {
-  (width, height) = each((390, 800), (844, 390))
+  (width, height) = each((390, 800), (844, 390), (360, 640))
   tab = start_on_touch_screen(width, height)
   hint = tab.bounding_box(css(".hint"))
   expect not tab.overflows_horizontally(css("html")) and hint.y + hint.height <= F64(height)
