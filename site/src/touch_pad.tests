@@ -102,3 +102,16 @@ test "he glances where a finger is lifted and nowhere else, whatever another fin
   wait(300ms)
   expect stones(tab) == (if is_on_snail { ["snail"] } else { [] })
 }
+
+test "the status bar fits any upright phone, at its very longest" {
+  set_time_limit(120s)
+  tab = start_on_touch_screen(390, 800)
+  tab.store(:local, "basilisk", `{"unfinished": {"garden": 6, "ticks": 1200000}}`)
+  tab.reload()
+  tab.tap("Back to garden 7")
+  for width in 320..=440 by 5 {
+    tab.resize(width, 700)
+    pause = tab.bounding_box("Pause")
+    expect pause.x + pause.width <= F64(width) and not tab.overflows_horizontally(css("html"))
+  }
+}
