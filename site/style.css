@@ -179,3 +179,9 @@ dialog button { width: 100% }
   .stones li { width: 50px }
   .title-card { position: static; gap: 14px; width: auto; margin-top: 10px; translate: none }
 }
+
+@media (max-width: 385px) and (orientation: portrait) {
+  .status-bar { grid-template-columns: minmax(0, 1fr) }
+  .tally { justify-content: start }
+  .tally [role="timer"] { margin-right: auto }
+}
