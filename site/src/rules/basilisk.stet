@@ -68,6 +68,13 @@ pub fn Basilisk.step(edit self, wish: Wish, terrain: Terrain) {
   @are_shades_down = wish.lowers_shades
 }
 
+// How he would be after one more tick.
+pub spec fn Basilisk.after(self, wish: Wish, terrain: Terrain) -> Basilisk {
+  var next = copy self
+  next.step(wish, terrain)
+  next
+}
+
 fn Basilisk.steer(edit self, wish: Wish) {
   most = run_acceleration * tick_seconds
   @velocity.x += (wish.stride.sign * run_speed - @velocity.x).clamp(-most, most)

@@ -24,10 +24,10 @@ pub fn Leg.ends_on_mirror(self) -> Bool { @hit is some(hit) and hit.obstacle.rol
 // The legs are what's drawn, and the target is what turns to stone.
 pub data Gaze { legs: List<Leg>, target: Subject? }
 
-// The leg ends on something in the scene, and nothing in the scene is nearer along it.
+// The leg ends on something in the scene besides its source, and nothing else is nearer along it.
 spec fn stops_at_first(leg: Leg, scene: [Obstacle]) -> Bool {
   is_real = if leg.hit is some(hit) {
-    any obstacle in scene {
+    hit.obstacle.role != leg.source and any obstacle in scene {
       identical(obstacle, hit.obstacle) and leg.ray.distance_to(obstacle.shape) == hit.distance
     }
   } else {

@@ -133,7 +133,12 @@ pub fn World.step(edit self, wish: Wish) {
   // While he's stone, he keeps his place and his speed, whatever the player presses.
   claim if (old @stones).has(:basilisk) { identical(@him, old @him) }
 
-  // Otherwise he looks where he's told to, and his shades are as he's told.
+  // Otherwise he carries on from just how he was, with the stones to stand on and no other things.
+  claim if not (old @stones).has(:basilisk) {
+    identical(@him, (old @him).after(wish, @garden.terrain(@ages, old @stones)))
+  }
+
+  // He then looks where he's told to, and his shades are as he's told.
   claim if not (old @stones).has(:basilisk) {
     identical(@him.look, (wish.aim - @him.eye()).unit())
       and @him.are_shades_down == wish.lowers_shades
