@@ -6,8 +6,19 @@ It's a web page that draws on a 2D canvas, written in Stet. Stet's pages are exp
 
     stet run --watch    # serves it, and prints the address
     stet test           # needs Node 22.15 or later, and Chromium
+    stet test --scripts # also runs test/real_browser.py, which needs Python 3
     stet prove
     stet release        # writes the site to site/dist
+
+## Open questions
+
+The game does each of these today, and the owner may want the alternative.
+
+1. **Should a spent blaze stay where it was cast?** It's drawn from wherever his eye now is. While he moves, that can put it through a wall, or at a false angle to a mirror, for up to a quarter of a second. Left where it was cast, it would be a true line, but would come away from his head.
+2. **Should the Urn Orchard's standing urn be solid?** He slithers through it, and from inside it his gaze leaves unreflected. If it were solid, he'd have to spring over it to reach the gate.
+3. **Should a reflection catch his crown and his snout?** It passes through them, which is in the player's favor. A larger head would make the urns harder.
+4. **Should a click wait for his daze to end?** It's lost if it's over within 0.55 seconds of a tumble, a restart or a new garden. If it waited, it could make a stone after the player had looked elsewhere.
+5. **Should a new walk ask before it replaces a saved one?** There's one saved walk for all tabs, and any walk that passes a gate replaces it.
 
 ## Playing
 
@@ -26,9 +37,9 @@ A dotted line shows where he's looking. It's gold when it ends on something that
 The proofs are about single ticks, unless they say otherwise, and they reach from the presses down to the stones. The compiler checks that the page plays a tick only through `play.tick`, apart from the garden behind the title card, where it's proved that his shades stay up. A claim says nothing of a call that panics or never ends, and it isn't proved that none does. The proofs about the page's own code rest on Stet's experimental model of pages.
 
 **The gaze follows visible reflections, and affects only the first thing it meets that isn't a mirror.**
-- Proved: the gaze can meet every wall, hedge, bank, bramble and mirror of the garden, every thing that's on the screen, and every part of him, and nothing else. Each stretch stops at the nearest of those, leaving aside what it set out from. It turns only at a mirror, and its target is whatever its last stretch ends on.
+- Proved: the gaze can meet every wall, hedge, bank, bramble and mirror of the garden, every thing that's on the screen, and his body and tail, and nothing else. Each stretch stops at the nearest of those, leaving aside what it set out from. It turns only at a mirror, and its target is whatever its last stretch ends on.
 - Proved: nothing else turns to stone, and nothing does unless the player lowers his shades. The target then always does, unless he's stone or dazed, or the press is spent (see below).
-- Only tested: how far off a shape is, the angle of a reflection, and the shapes of the mirrors, the things and him. The tests use generated shapes, and walk along the gaze from generated spots in all eight gardens.
+- Only tested: how far off a shape is, the angle of a reflection, and the shapes of the mirrors, the things and him. The tests use generated shapes, and walk along the gaze from generated spots in all eight gardens. They don't compare those shapes with the drawings.
 
 **No more than three things are stone at once, and the oldest wakes first.**
 - Proved: all of that. A tick makes one stone at most, and it lasts 1,200 ticks. It wakes sooner only if it's the oldest of three, and a fourth thing has become stone on that tick. Restarting or leaving a garden begins again with no stones.
@@ -52,7 +63,7 @@ The proofs are about single ticks, unless they say otherwise, and they reach fro
 - Proved: both, as seen from where he is when he glances. The bound leaves out a pointer that's within one unit of his eye, or dozens of screens away.
 - Only tested: that it does help.
 
-It's also proved that a thing is something to stand on just while it's stone, and that he never gets through a gate while a gnome is awake. Everything else is only tested: running and landing, flowers, the picture, saving and the controls. A robot in the tests crosses each garden and picks its flower, which shows that it can be done but not how hard it is. No test listens to the sounds. None of these rules is left to a check at run time.
+It's also proved that he's given a thing to stand on just while it's stone, that he never gets through a gate while a gnome is awake, and that a key that moves him is never also taken as a command. Everything else is only tested: running and landing, flowers, the picture, saving and the rest of the controls. A robot in the tests crosses each garden and picks its flower, which shows that it can be done but not how hard it is. No test listens to the sounds. None of these rules is left to a check at run time.
 
 ## Where the brief was silent
 
@@ -62,7 +73,7 @@ It's also proved that a thing is something to stand on just while it's stone, an
 - The quarter of a second is real time, even while the game runs fast. Presses that overlap may each make a stone, and a stone counts against the newest one that isn't spent.
 - Banks, hedges, walls and brambles stop the gaze. It passes in front of flowers, gates, ropes and trimmings. Only an urn's round belly reflects, and a thing is met at the edge of the box around it.
 - He can slither through an urn. While his eye is inside one, his gaze leaves it unreflected, though it bounces off that urn if it comes back. In the Urn Orchard that's while he stands between x = 964 and 1056.
-- A reflection can catch any part of him, even where his tail dips into the pond that he's looking at.
+- A reflection catches him by the box around his head and body, which his crown and snout stick out of, or by his tail, even where that dips into the pond that he's looking at.
 - The gaze fades at its twelfth mirror, and doesn't reach a thing that's wholly off the screen.
 - If he'd only just miss a thing, he turns his head a little to see it.
 - A stone holds him only from above, so he can spring up through one.
@@ -70,6 +81,7 @@ It's also proved that a thing is something to stand on just while it's stone, an
 - After that, a restart or a change of garden, he's dazed for 0.55 seconds. He looks about, but doesn't move or lower his shades, so a press that's over by then does nothing. If he tumbles or leaves on the very tick of a glance, its stone is made but no blaze is seen.
 - The picture is a keepsake, so it shows more than three stones: each thing that he petrified, once, in its latest pose. Tall fountains are cut down to fit.
 - A, D, W and S go by their places on the keyboard, and R and M by their letters. If a keyboard puts R or M on one of those places, as Colemak does, that key only moves him or his shades.
+- Esc, R and M act once however long they're held, and R and M do nothing in the pause menu. After a pause or a restart, a key that's still held has to be pressed again.
 - The browser remembers the walk as it stood at the last gate, the best time, and whether the sound is off. It keeps the picture until he next arrives, and the title card offers it.
 - "Play again" can't be pressed for two seconds, so that a last tap at the arrow buttons doesn't dismiss the picture.
 
@@ -78,5 +90,6 @@ It's also proved that a thing is something to stand on just while it's stone, an
 - site/src/rules has the game, with no vars or views. A tick goes from play.stet through journey.stet to world.stet. `stet prove --list-claims` lists the claims, and the levels are in gardens.stet.
 - site/src/art draws it. There are no image or sound files.
 - site/src has the page's state, controls and views.
+- test/real_browser.py tries what a page test can't: another keyboard layout, two mouse buttons at once, and a canvas that the browser wipes.
 
 Of Stet's parts, it uses the look, icons, dialog, shortcuts and toasts. The keys that move him don't go through shortcuts, which reports presses but not releases. It leaves out tooltips, since the only icons without words are the usual ones for pause, sound and direction.

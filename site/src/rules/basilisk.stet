@@ -56,7 +56,7 @@ pub fn Basilisk.bounds(self) -> Rect {
   rect(@position.x - half_width, @position.y - height, @position.x + half_width, @position.y)
 }
 
-// A reflection can catch any part of him, right to the tip of his tail.
+// What a reflection can catch, right to the tip of his tail. His crown and snout stick out of it.
 pub fn Basilisk.shapes(self) -> List<Shape> { @tail.shapes() + [Shape.block(@bounds())] }
 
 pub fn Basilisk.step(edit self, wish: Wish, terrain: Terrain) {
