@@ -10,16 +10,6 @@ It's a web page that draws on a 2D canvas, written in Stet. Stet's pages are exp
     stet prove
     stet release        # writes the site to site/dist
 
-## Open questions
-
-The game does each of these today, and the owner may want the alternative.
-
-1. **Should a spent blaze stay where it was cast?** It's drawn from wherever his eye now is. While he moves, that can put it through a wall, or at a false angle to a mirror, for up to a quarter of a second. Left where it was cast, it would be a true line, but would come away from his head.
-2. **Should the Urn Orchard's standing urn be solid?** He slithers through it, and from inside it his gaze leaves unreflected. If it were solid, he'd have to spring over it to reach the gate.
-3. **Should a reflection catch his crown and his snout?** It passes through them, which is in the player's favor. A larger head would make the urns harder.
-4. **Should a click wait for his daze to end?** It's lost if it's over within 0.55 seconds of a tumble, a restart or a new garden. If it waited, it could make a stone after the player had looked elsewhere.
-5. **Should a new walk ask before it replaces a saved one?** There's one saved walk for all tabs, and any walk that passes a gate replaces it.
-
 ## Playing
 
 | To | Use |
@@ -31,6 +21,22 @@ The game does each of these today, and the owner may want the alternative.
 | pause, restart the garden, or turn off the sound | Esc, R and M |
 
 A dotted line shows where he's looking. It's gold when it ends on something that can be stone, and red when that's him. On a touch screen, arrow buttons move him, a finger aims, and he glances at the spot where it's lifted. If a garden is too hard, the pause menu lets him go around it, a minute later.
+
+## The map, visits and records
+
+**The map.** The title card, the pause menu and the party each offer it, and it leads back to them. It shows each garden with its records and pars. The first garden is always open. Another opens for good once a walk reaches it, even by going around, or he crosses the one before it. The rest can't be chosen.
+
+**Visits.** Choosing a garden starts a visit: that garden alone, as after a restart, by all the usual rules, with its flower there on every try. The status bar shows this try's time and stones, and he can't go around. The gate brings up a card with the time, stones, flower and any records beaten, which offers the same garden, the next if there is one, and the map. A walk that's under way waits meanwhile, and the map leads back to it, paused, exactly as it was left.
+
+**Crossings.** A crossing runs from entering or restarting a garden to its gate, on a walk or a visit. A tumble doesn't begin a new one, and going around isn't one. Its time runs on the clock that makes him late, from when he can first move. Times are rounded down to tenths of a second, and compared as shown. Its stones are all that he made, counting himself and repeats.
+
+**Records.** Each garden keeps its best time, its fewest stones, and whether he has ever left by its gate with its flower. Each may come from a different crossing, and a tie beats nothing. On a walk, a new record is announced briefly. A record at or under par earns a rosette, and so does the flower, which makes 24 in all.
+
+Records and open gardens outlast reloads, new walks and play in other tabs. A save from before the map keeps all that it has, opens the gardens that it reached (all eight if he ever arrived), and earns its flowers' rosettes.
+
+These must always hold:
+- A visit never changes a walk, whether waiting or saved, nor the picture or the best time to the party.
+- A time or stones record comes only from a real crossing of that garden. No record ever gets worse, and no garden shuts again.
 
 ## The rules, and what's proved
 
@@ -69,7 +75,7 @@ It's also proved that he's given a thing to stand on just while it's stone, that
 
 - If he catches his reflection, he's one of the three stones, for the same six seconds. The game runs at three times its speed until he wakes, and it then takes a new press to lower his shades.
 - A stone blocks the gaze. Staring at it doesn't make it last longer, but one that he's still staring at when it wakes turns to stone again, as the newest, unless the press is spent.
-- A press keeps his shades down for at least 0.12 seconds of play, spent or not. If a spent gaze falls on something that's awake, the blaze goes to the newest stone instead. It's drawn from wherever his eye now is, so if he's moving, its first stretch may not be a true line of sight.
+- A press keeps his shades down for at least 0.12 seconds of play, spent or not. If a spent gaze falls on something that's awake, the blaze goes to the newest stone instead. It's drawn from wherever his eye now is, so if he's moving, its first stretch may not be a true line of sight, and may cross a wall.
 - The quarter of a second is real time, even while the game runs fast. Presses that overlap may each make a stone, and a stone counts against the newest one that isn't spent.
 - Banks, hedges, walls and brambles stop the gaze. It passes in front of flowers, gates, ropes and trimmings. Only an urn's round belly reflects, and a thing is met at the edge of the box around it.
 - He can slither through an urn. While his eye is inside one, his gaze leaves it unreflected, though it bounces off that urn if it comes back. In the Urn Orchard that's while he stands between x = 964 and 1056.
@@ -82,7 +88,7 @@ It's also proved that he's given a thing to stand on just while it's stone, that
 - The picture is a keepsake, so it shows more than three stones: each thing that he petrified, once, in its latest pose. Tall fountains are cut down to fit.
 - A, D, W and S go by their places on the keyboard, and R and M by their letters. If a keyboard puts R or M on one of those places, as Colemak does, that key only moves him or his shades.
 - Esc, R and M act once however long they're held, and R and M do nothing in the pause menu. After a pause or a restart, a key that's still held has to be pressed again.
-- The browser remembers the walk as it stood at the last gate, the best time, and whether the sound is off. It keeps the picture until he next arrives, and the title card offers it.
+- The browser remembers the walk as it stood at the last gate, the best time, and whether the sound is off. It keeps the picture until he next arrives, and the title card offers it. There's one saved walk for all tabs, and any walk that passes a gate replaces it without asking.
 - "Play again" can't be pressed for two seconds, so that a last tap at the arrow buttons doesn't dismiss the picture.
 
 ## The code
