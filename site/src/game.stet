@@ -84,10 +84,11 @@ pub fn idle() {
 fn react_to(event: Event) {
   @flourishes.show(event, @walk)
   sound.play(event)
+  if event != :left_garden { return }
   if @walk.has_arrived {
     saves.finish(@walk.progress)
     show_picture(@walk.progress)
-  } else if event == :left_garden {
+  } else {
     saves.keep(@walk.progress)
   }
 }

@@ -30,6 +30,7 @@ fn notes_for(event: Event) -> List<Note> {
     :picked_flower => tune([784.0, 988.0, 1175.0, 1568.0], 0.06)
     :tumbled(:soaked, _) => slide(620, 90, 0.35) + slide(140, 420, 0.3)
     :tumbled(:prickled, _) => slide(500, 1400, 0.2)
+    :crossed(_) => []
     :left_garden => tune([392.0, 523.0, 659.0, 784.0, 1047.0], 0.09)
   }
 }

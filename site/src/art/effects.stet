@@ -35,6 +35,7 @@ pub fn Effects.show(edit self, event: Event, walk: Journey) {
     :picked_flower => @burst(world.garden.flower, gate.petals[walk.progress.garden], 26)
     :tumbled(:soaked, spot) => @burst(spot, 0xc8f2ff, 40)
     :tumbled(:prickled, spot) => @burst(spot, 0xd23c5c, 30)
+    :crossed(_) => {}
     :left_garden => self = Effects { curtain: 1.0 }
   }
 

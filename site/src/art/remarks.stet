@@ -31,7 +31,7 @@ pub fn remark_on(event: Event, walk: Journey) -> Text? {
     :picked_flower => "For the hostess."
     :tumbled(:soaked, _) => "Damp, but undaunted."
     :tumbled(:prickled, _) => "Ow. Lovely roses, though."
-    :sprang | :woke(_) | :left_garden => none
+    :sprang | :woke(_) | :crossed(_) | :left_garden => none
   }
 }
 

@@ -3,7 +3,8 @@ import ./basilisk { Basilisk, Wish }
 import ./garden { Mishap }
 import ./gardens
 import ./geometry { Point }
-import ./progress { Progress, Sculpture }
+import ./progress { GardenNumber, Progress, Sculpture }
+import ./score { Score }
 import ./stones { Subject, ticks_a_second }
 import ./world { World }
 
@@ -18,7 +19,25 @@ pub type Event =
   | woke(Subject)
   | picked_flower
   | tumbled(mishap: Mishap, spot: Point)
+  | crossed(Crossing)
   | left_garden
+
+// How a garden went, up to its gate. No other file can make one, so none is ever made up.
+pub type Crossing {
+  pub readonly garden: GardenNumber,
+  pub readonly score: Score,
+  pub readonly has_flower: Bool,
+}
+
+// What he has spent on a garden since he entered or restarted it.
+pub data Attempt { ticks: Size = 0, stones: Size = 0 }
+
+pub fn Attempt.score(self) -> Score {
+  // The time is rounded down to a tenth of a second, which is 20 ticks.
+  claim result.tenths * 20 <= @ticks < result.tenths * 20 + 20 and result.stones == @stones
+
+  Score { tenths: @ticks / (ticks_a_second / 10), stones: @stones }
+}
 
 pub data Journey {
   progress: Progress,
@@ -27,6 +46,7 @@ pub data Journey {
   has_arrived: Bool = false,
   // This counts even a stone that's made as he leaves a garden, for which there's no event.
   stones_made: Int = 0,
+  attempt: Attempt = Attempt {},
 }
 
 // What he does of what the player asks, on the next tick.
@@ -38,7 +58,9 @@ pub fn Journey.heeded(self, wish: Wish) -> Wish {
 
 // Whether he's at the start of the garden that he has reached, with nothing in it disturbed.
 spec fn Journey.is_at_outset(self) -> Bool {
-  identical(@world, World(gardens.all[@progress.garden])) and @world.stones.queue.is_empty()
+  identical(@world, World(gardens.all[@progress.garden]))
+    and @world.stones.queue.is_empty()
+    and identical(@attempt, Attempt {})
 }
 
 pub fn Journey.new(progress: Progress) -> Journey {
@@ -115,8 +137,29 @@ pub fn Journey.step(edit self, wish: Wish) -> List<Event> {
 
   claim if result.has(:petrified(:basilisk)) { @stones_made != old @stones_made }
 
+  // An attempt is timed by the clock that makes him late, from when he can first move, and has
+  // every stone counted against it. A tumble makes no difference to either.
+  spec is_timed = old @attempt.ticks > 0 or old @daze <= 1
+  spec ticks = old @attempt.ticks + (if is_timed { 1 } else { 0 })
+  spec stones = old @attempt.stones + (if makes_stone { 1 } else { 0 })
+  claim if not old @has_arrived { @progress.ticks == old @progress.ticks + 1 }
+  claim if stays { @attempt.ticks == ticks and @attempt.stones == stones }
+
+  // The page is told of a crossing just when he goes through the gate. It's of that garden, and has
+  // that attempt's time and stones.
+  claim result.any(event => event is :crossed(_)) == (not old @has_arrived and leaves)
+  claim every event in result {
+    if event is :crossed(crossing) {
+      crossing.garden == old @progress.garden
+        and crossing.score.tenths == ticks / 20
+        and crossing.score.stones == stones
+        and crossing.has_flower == ((old self).has_flower() or next.is_at_flower())
+    }
+  }
+
   if @has_arrived { return [] }
   @progress.ticks += 1
+  if @attempt.ticks > 0 or @daze <= 1 { @attempt.ticks += 1 }
   heeded = @heeded(wish)
   @daze = max(@daze - 1, 0)
   var events = @step_world(heeded)
@@ -132,10 +175,16 @@ pub fn Journey.step(edit self, wish: Wish) -> List<Event> {
     @world.him = Basilisk(@world.garden.start)
     @daze = daze_ticks
   } else if @world.is_through_gate() {
+    crossing = Crossing {
+      garden: @progress.garden,
+      score: @attempt.score(),
+      has_flower: @has_flower(),
+    }
+
     @leave_garden()
 
     // The other events were about the garden that he has left.
-    return [:left_garden]
+    return [:crossed(crossing), :left_garden]
   }
 
   events
@@ -165,6 +214,7 @@ fn Journey.step_world(edit self, wish: Wish) -> List<Event> {
   if @world.stones.queue.last() is some(newest) and not stones_before.has(newest) {
     events.push(:petrified(newest.subject))
     @stones_made += 1
+    @attempt.stones += 1
     match newest.subject {
       :basilisk => @progress.self_portraits += 1
       :thing(id) =>
@@ -179,6 +229,7 @@ pub fn Journey.restart_garden(edit self) {
   claim @is_at_outset() and identical(@progress, old @progress)
 
   @world = World(gardens.all[@progress.garden])
+  @attempt = Attempt {}
   @daze = daze_ticks
 }
 

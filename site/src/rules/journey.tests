@@ -53,7 +53,7 @@ test "a flower is picked once, and is kept if the garden is started again" {
 test "an open gate leads to the next garden" {
   var journey = Journey(Progress {})
   journey.world.him = Basilisk(point(1100, 590))
-  expect run(edit journey, 100, wish: Wish { stride: :right }) == [:left_garden]
+  expect run(edit journey, 100, wish: Wish { stride: :right }) is [:crossed(_), :left_garden]
   expect journey.world.garden.name == "The Butterfly Terrace"
 }
 
@@ -62,6 +62,65 @@ test "each detour costs a minute, and the clock stops when he arrives" {
   for _ in 0..9 { journey.take_detour() }
   _ = run(edit journey, 500)
   expect journey.has_arrived and journey.progress.ticks == 8 * 60 * 200
+}
+
+// Puts him in the gateway, so that he leaves on the next tick.
+fn leave(edit journey: Journey) -> Crossing {
+  journey.world.him = Basilisk(journey.world.garden.gate)
+  [:crossed(crossing), :left_garden] = journey.step(Wish {}) else panic("he didn't leave")
+  crossing
+}
+
+test "a crossing's time is rounded down to a tenth of a second" {
+  (ticks, tenths) = each((2460, 123), (2478, 123), (2479, 123), (2480, 124))
+  var journey = Journey(Progress {})
+  _ = run(edit journey, ticks - 1)
+  expect leave(edit journey)
+    == Crossing { garden: 0, score: Score { tenths, stones: 0 }, has_flower: false }
+}
+
+test "a crossing is timed from the tick on which he can first move" {
+  var journey = Journey(Progress {})
+  if each(false, true) { journey.restart_garden() } else { _ = leave(edit journey) }
+  while journey.world.him.position == journey.world.garden.start {
+    expect journey.attempt.ticks == 0
+    _ = journey.step(Wish { stride: :right })
+  }
+
+  expect journey.attempt.ticks == 1
+}
+
+test "a crossing counts himself and repeats, and runs on through a tumble and its daze" {
+  var journey = Journey(Progress {})
+  _ = glance_at(edit journey, 1)
+  _ = run(edit journey, 1250)
+  _ = glance_at(edit journey, 1)
+  journey.world.him = Basilisk(point(640, 645))
+  _ = journey.step(Wish { aim: point(640, 700), lowers_shades: true })
+  _ = run(edit journey, 1546)
+  expect journey.progress.tumbles == 1
+  expect leave(edit journey).score == Score { tenths: 140, stones: 3 }
+}
+
+test "a restart begins a new crossing, but he's late by both, and keeps the flower" {
+  var journey = Journey(Progress {})
+  journey.world.him = Basilisk(point(640, 300))
+  expect glance_at(edit journey, 1) == [:petrified(:thing(1)), :picked_flower]
+  _ = run(edit journey, 3999)
+  journey.restart_garden()
+  _ = run(edit journey, 109 + 2199)
+  expect leave(edit journey)
+    == Crossing { garden: 0, score: Score { tenths: 110, stones: 0 }, has_flower: true }
+  expect journey.progress.ticks == 4000 + 109 + 2200
+}
+
+test "nothing that he did in a garden that he went around counts in the next" {
+  var journey = Journey(Progress { flowers: [0] })
+  expect glance_at(edit journey, 1) == [:petrified(:thing(1))]
+  journey.take_detour()
+  _ = run(edit journey, 109 + 199)
+  expect leave(edit journey)
+    == Crossing { garden: 1, score: Score { tenths: 10, stones: 0 }, has_flower: false }
 }
 
 type Degrees = Int where 0 <= it < 360

@@ -46,8 +46,11 @@ test "a stone counts against its press even if it opens the gate, and he leaves 
   var walk = walk_among([:gnome], start: point(1190, 590)), presses = Presses()
   presses.hold("KeyS", 0)
   moves = pointing_at(walk, 0)
-  expect tick(edit walk, edit presses, moves, 5) == [:left_garden]
-  expect walk.stones_made == 1 and presses.are_spent()
+  [:crossed(crossing), :left_garden] = tick(edit walk, edit presses, moves, 5) else {
+    panic("he didn't leave")
+  }
+
+  expect crossing.score.stones == 1 and walk.stones_made == 1 and presses.are_spent()
 }
 
 test "a tap is lost while he's dazed, and a press that outlasts the daze isn't" {
