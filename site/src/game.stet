@@ -84,6 +84,7 @@ pub fn idle() {
 fn react_to(event: Event) {
   @flourishes.show(event, @walk)
   sound.play(event)
+  if event is :crossed(crossing) { _ = saves.enter(crossing) }
   if event != :left_garden { return }
   if @walk.has_arrived {
     saves.finish(@walk.progress)
