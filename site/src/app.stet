@@ -31,7 +31,7 @@ view Page() {
       :playing | :paused => {
         <StatusBar/>
         <Stage/>
-        <p class="hint" role="status">{game.walk.world.garden.hint}</p>
+        <p class="hint" role="status">{game.journey.world.garden.hint}</p>
         <TouchPad/>
       }
       :arrived(progress) => <Arrival progress={progress}/>

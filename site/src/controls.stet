@@ -1,7 +1,8 @@
 // Turns the keys and the pointer into what the player wishes for.
 import ./rules/basilisk { Stride }
 import ./rules/geometry { Point, point }
-import ./rules/journey { Event, Journey }
+import ./rules/journey { Event }
+import ./rules/outings { Outings }
 import ./rules/play { Moves }
 import ./rules/presses { Presses, tap_ticks }
 import ./rules/terrain { garden_width }
@@ -100,11 +101,11 @@ fn stride() -> Stride {
   }
 }
 
-// Plays one tick of the walk, in the frame whose time is `now`.
-pub fn play_tick(edit walk: Journey, now: F64) -> List<Event> {
+// Plays one tick, in the frame whose time is `now`.
+pub fn play_tick(edit outings: Outings, now: F64) -> List<Event> {
   aim = if @lift_ticks > 0 { @lifted_at } else { @pointer }
   moves = Moves { stride: stride(), springs: @spring_ticks > 0, pointer: aim }
   @lift_ticks = max(@lift_ticks - 1, 0)
   @spring_ticks = max(@spring_ticks - 1, 0)
-  play.tick(edit walk, edit @glances, moves, now)
+  outings.tick(edit @glances, moves, now)
 }

@@ -1,8 +1,8 @@
 // The game that's being played, and how it keeps time with the screen.
 import ./art/effects { Effects }
 import ./controls
-import ./rules/basilisk { Wish }
-import ./rules/journey { Event, Journey }
+import ./rules/journey { Event }
+import ./rules/outings { Outings }
 import ./rules/progress { Progress }
 import ./rules/stones { ticks_a_second }
 import ./rules/world { World }
@@ -15,14 +15,15 @@ const statue_speedup = 3.0
 pub type Phase = title | playing | paused | arrived(Progress)
 
 pub var phase = Phase.title
-pub var walk = Journey(Progress {})
+pub var outings = Outings(Progress {})
+pub live journey = @outings.current()
 pub var flourishes = Effects()
 
 // The part of a tick that the last frame left over.
 var ticks_owed = 0.0
 
 pub fn start(from: Progress = Progress {}) {
-  @walk = Journey(from)
+  @outings = Outings(from)
   resume()
 }
 
@@ -39,13 +40,13 @@ pub fn resume() {
 }
 
 pub fn restart_garden() {
-  @walk.restart_garden()
+  @outings.restart_garden()
   resume()
 }
 
 pub fn take_detour() {
   resume()
-  @walk.take_detour()
+  @outings.take_detour()
   react_to(:left_garden)
 }
 
@@ -58,15 +59,15 @@ task pause_when_left {
 
 // `now` is the frame's time, on the clock that stamps the player's presses.
 pub fn advance(seconds: F64, now: F64) {
-  @flourishes.advance(seconds, @walk.world)
-  speed = if @walk.world.stones.has(:basilisk) { statue_speedup } else { 1.0 }
+  @flourishes.advance(seconds, @journey.world)
+  speed = if @journey.world.stones.has(:basilisk) { statue_speedup } else { 1.0 }
   @ticks_owed += seconds * speed * F64(ticks_a_second)
   while @ticks_owed >= 1.0 {
     @ticks_owed -= 1.0
     match @phase {
       :title => idle()
       :playing => {
-        events = controls.play_tick(edit @walk, now)
+        events = controls.play_tick(edit @outings, now)
         for event in events { react_to(event) }
       }
       :paused | :arrived(_) => {}
@@ -78,18 +79,18 @@ pub fn advance(seconds: F64, now: F64) {
 pub fn idle() {
   claim before World.step(_, wish) { not wish.lowers_shades }
 
-  @walk.world.step(Wish { aim: controls.pointer })
+  @outings.idle(controls.pointer)
 }
 
 fn react_to(event: Event) {
-  @flourishes.show(event, @walk)
+  @flourishes.show(event, @journey)
   sound.play(event)
   if event is :crossed(crossing) { _ = saves.enter(crossing) }
   if event != :left_garden { return }
-  if @walk.has_arrived {
-    saves.finish(@walk.progress)
-    show_picture(@walk.progress)
+  if @outings.walk.has_arrived {
+    saves.finish(@outings.walk.progress)
+    show_picture(@outings.walk.progress)
   } else {
-    saves.keep(@walk.progress)
+    saves.keep(@outings.walk.progress)
   }
 }

@@ -15,11 +15,11 @@ fn pixels_for(canvas: HTMLCanvasElement) -> Int {
 }
 
 fn draw_frame(brush: Brush, layers: scene.Layers, seconds: F64) {
-  scene.draw_garden(brush, layers, game.walk, game.flourishes, seconds)
+  scene.draw_garden(brush, layers, game.journey, game.flourishes, seconds)
   if game.phase == :title {
-    scene.draw_portrait(brush, game.walk.world.him, seconds)
+    scene.draw_portrait(brush, game.journey.world.him, seconds)
   } else {
-    scene.draw_basilisk(brush, game.walk.world, game.flourishes, seconds)
+    scene.draw_basilisk(brush, game.journey.world, game.flourishes, seconds)
   }
 }
 
@@ -27,10 +27,10 @@ fn animate(canvas: HTMLCanvasElement) {
   canvas.on_contextrestored(_ => @wipes += 1)
   var last_frame = await Window.next_frame()
   loop {
-    (number, pixels, wipe) = (game.walk.progress.garden, pixels_for(canvas), @wipes)
+    (number, pixels, wipe) = (game.journey.progress.garden, pixels_for(canvas), @wipes)
     brush = scene.fit(canvas, pixels)
-    layers = scene.Layers(game.walk.world.garden, Hour.all[number], pixels)
-    while number == game.walk.progress.garden and pixels == pixels_for(canvas) and wipe == @wipes {
+    layers = scene.Layers(game.journey.world.garden, Hour.all[number], pixels)
+    while number == game.journey.progress.garden and pixels == pixels_for(canvas) and wipe == @wipes {
       draw_frame(brush, layers, last_frame / 1000.0)
       now = await Window.next_frame()
 
@@ -45,7 +45,7 @@ pub view Stage() {
   <canvas
     id="garden"
     role="img"
-    aria-label="The basilisk in {game.walk.world.garden.name}"
+    aria-label="The basilisk in {game.journey.world.garden.name}"
     on.mount={await animate(element)}
     on.pointermove={controls.move_pointer(event)}
     on.pointerdown={controls.press_pointer(event)}

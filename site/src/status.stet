@@ -7,9 +7,9 @@ import ./rules/stones { max_stones }
 import ./sound
 
 pub view StatusBar() {
-  live number = game.walk.progress.garden
-  live flowers = game.walk.progress.flowers.size
-  live lateness = minutes_and_seconds(game.walk.progress.ticks)
+  live number = game.journey.progress.garden
+  live flowers = game.journey.progress.flowers.size
+  live lateness = minutes_and_seconds(game.journey.progress.ticks)
 
   <header class="status-bar">
     <h1><small>"{@number + 1} of {gardens.all.size} "</small>{gardens.all[@number].name}</h1>
@@ -36,13 +36,13 @@ pub view StatusBar() {
 }
 
 view StoneSlot(place: Int) {
-  live subject = game.walk.world.stones.queue.get(place)?.subject
+  live subject = game.journey.world.stones.queue.get(place)?.subject
 
   if @subject is some(subject) {
-    percent = (game.walk.world.stones.share_left(subject) else 0.0) * 100.0
+    percent = (game.journey.world.stones.share_left(subject) else 0.0) * 100.0
     <li class="taken">
       <div style.width="{percent.round()}%"></div>
-      <span>{game.walk.world.name_of(subject)}</span>
+      <span>{game.journey.world.name_of(subject)}</span>
     </li>
   } else {
     <li aria-label="Free"></li>

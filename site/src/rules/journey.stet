@@ -1,4 +1,4 @@
-// The whole walk to the party, from one garden to the next.
+// The whole walk to the party, from one garden to the next, or a visit to just one of them.
 import ./basilisk { Basilisk, Wish }
 import ./garden { Mishap }
 import ./gardens
@@ -43,6 +43,8 @@ pub data Journey {
   progress: Progress,
   world: World,
   daze: Int = 0,
+  is_visit: Bool = false,
+  // Whether he has gone through its last gate, which on a visit is its only one.
   has_arrived: Bool = false,
   // This counts even a stone that's made as he leaves a garden, for which there's no event.
   stones_made: Int = 0,
@@ -69,6 +71,14 @@ pub fn Journey.new(progress: Progress) -> Journey {
   Journey { progress, world: World(gardens.all[progress.garden]) }
 }
 
+// It begins as a restart does, with the garden's flower unpicked.
+pub fn Journey.visit(garden: GardenNumber) -> Journey {
+  claim result.is_at_outset() and result.daze == 110 and result.is_visit and not result.has_arrived
+  claim result.progress.garden == garden and not result.has_flower()
+
+  Journey { ..Journey(Progress { garden }), daze: daze_ticks, is_visit: true }
+}
+
 pub fn Journey.has_flower(self) -> Bool { @progress.flowers.has(@progress.garden) }
 
 // Lets one tick pass, and returns what happened in it.
@@ -80,6 +90,7 @@ pub fn Journey.step(edit self, wish: Wish) -> List<Event> {
   spec stays = not old @has_arrived and not leaves
 
   claim if old @has_arrived { identical(self, old self) and result.is_empty() }
+  claim @is_visit == old @is_visit
 
   // It's one tick of the garden, so all that's claimed of `World.step` holds here too. All that's
   // added is that a mishap sends him back, unless he's stone, and that the gate lets him out.
@@ -94,8 +105,8 @@ pub fn Journey.step(edit self, wish: Wish) -> List<Event> {
   }
 
   claim if not old @has_arrived and leaves {
-    if old @progress.garden == gardens.all.size - 1 {
-      @has_arrived and identical(@world, next)
+    if @is_visit or old @progress.garden == gardens.all.size - 1 {
+      @has_arrived and identical(@world, next) and @progress.garden == old @progress.garden
     } else {
       @progress.garden == old @progress.garden + 1 and @is_at_outset() and not @has_arrived
     }
@@ -243,7 +254,7 @@ pub fn Journey.take_detour(edit self) {
 }
 
 fn Journey.leave_garden(edit self) {
-  if @progress.garden == gardens.all.size - 1 {
+  if @is_visit or @progress.garden == gardens.all.size - 1 {
     @has_arrived = true
   } else {
     @progress.garden += 1
