@@ -131,6 +131,91 @@ dialog button { width: 100% }
   from { filter: sepia(1) brightness(2.2); opacity: 0; rotate: -3deg; scale: 0.85 }
 }
 
+/* The map */
+
+main:has(.map) { width: 100% }
+
+.map {
+  --plot-width: clamp(232px, min(26vw, 32dvh), 380px);
+  position: relative;
+  display: grid;
+  grid-template-rows: auto 1fr;
+  min-height: 100dvh;
+  outline: none;
+  background: linear-gradient(#62ad48, #1f4550);
+  color: var(--ink);
+}
+
+.map header, .map ol { position: relative; width: min(100%, var(--plot-width) * 4.4); margin: 0 auto }
+.map header { display: flex; flex-wrap: wrap; align-items: center; gap: 6px 18px; padding: 14px 20px }
+.map h1 { margin: 0 auto 0 0; font-size: 1.7rem; line-height: 1.1 }
+.map h1 em { color: #b81d5d }
+.map nav { display: flex; gap: 8px }
+.map nav button { min-height: 44px; background: var(--paper); box-shadow: 0 2px 8px #14262244 }
+
+.map ol {
+  display: grid;
+  grid-template-columns: repeat(3, var(--plot-width));
+  grid-auto-rows: 1fr;
+  place-content: center space-evenly;
+  gap: 50px 0;
+  padding: 22px 0;
+  list-style: none;
+}
+
+.map li { position: relative; margin: 0 }
+
+.plot {
+  padding: 6px 6px 4px;
+  border-radius: 14px;
+  background: var(--paper);
+  box-shadow: 0 6px 18px #14262277;
+}
+
+.plot canvas { border-radius: 9px; box-shadow: none }
+
+.plot h2 {
+  position: relative;
+  width: fit-content;
+  margin: -12px auto 0;
+  padding: 2px 12px 0;
+  border-radius: 10px 10px 0 0;
+  background: inherit;
+  font-size: 1rem;
+  line-height: 1.25;
+  white-space: nowrap;
+}
+
+.plot .numeral, .plot .padlock { position: absolute; display: grid; place-items: center; border-radius: 50% }
+
+.plot .numeral {
+  inset: -9px auto auto -9px;
+  width: 32px;
+  height: 32px;
+  border: 2px solid var(--paper);
+  background: #d12d70;
+  color: white;
+  font-weight: bold;
+  line-height: 1;
+}
+
+.plot .padlock { inset: 19% calc(50% - 24px) auto; height: 48px; background: #26202ecc; color: var(--gold) }
+.plot .padlock svg { width: 24px; height: 24px }
+
+.plot dl { display: grid; grid-template-columns: repeat(3, 1fr); gap: 0; margin: 0; text-align: center }
+.plot dl div { position: relative; display: block }
+.plot dl div + div { border-left: 1px solid #d9b86c88 }
+.plot dd { margin: 0; font-size: 0.85rem; line-height: 1.25; white-space: nowrap }
+.plot .record { font-weight: bold }
+
+/* A garden that's shut looks as though he has glanced at it. */
+.plot.shut { background: #dcdad5 }
+.shut canvas { filter: grayscale(0.85) contrast(0.6) brightness(1.15) }
+.plot.shut .numeral { border-color: #dcdad5; background: #66676e }
+
+.party { display: grid; place-items: end center }
+.party span { color: var(--paper); font-size: 1.3rem; font-style: italic; font-weight: bold }
+
 /* Touch screens and small windows */
 
 .for-touch, .touch-pad { display: none }
@@ -170,6 +255,18 @@ dialog button { width: 100% }
   .hint { font-size: 0.85rem; line-height: 1.2 }
   .title-card { right: 2%; gap: 8px; width: 400px; padding: 20px 22px; font-size: 0.9rem }
   .title-card h1 { font-size: 1.4rem }
+}
+
+/* The path winds down a narrow map, and the way back stays under a thumb. */
+@media (max-width: 759px) {
+  .map { --plot-width: min(100vw - 84px, 320px) }
+  .map header { justify-content: center }
+  .map h1 { margin: 0; font-size: 1.5rem }
+  .map nav { position: fixed; z-index: 1; inset: auto 8px 10px; justify-content: center }
+  .map nav button { padding-inline: 10px; font-size: 0.9rem }
+  .map ol { grid-template-columns: minmax(0, 1fr); gap: 44px; max-width: 560px; padding: 26px 18px 76px }
+  .map li { width: var(--plot-width); scroll-margin: 70px }
+  .map li:nth-child(even) { justify-self: end }
 }
 
 @media (max-width: 640px) and (orientation: portrait) {

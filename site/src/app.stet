@@ -3,6 +3,7 @@ import ./arrival { Arrival }
 import ./commands
 import ./controls
 import ./game
+import ./garden_map { GardenMap }
 import ./menus { PauseMenu, TitleCard }
 import ./rules/play
 import ./rules/presses { Presses }
@@ -35,6 +36,7 @@ view Page() {
         <TouchPad/>
       }
       :arrived(progress) => <Arrival progress={progress}/>
+      :map => <GardenMap/>
     }
     if game.phase == :paused { <PauseMenu/> }
   </main>

@@ -31,7 +31,7 @@ action save_picture() {
 }
 
 pub view Arrival(progress: Progress) {
-  // "Play again" may appear under a thumb that's still tapping the arrow buttons.
+  // "Map" or "Play again" may appear under a thumb that's still tapping the arrow buttons.
   var has_settled = false
 
   task settle {
@@ -63,6 +63,9 @@ pub view Arrival(progress: Progress) {
     </div>
     <button class="primary" on.click={save_picture()}>
       <Icon name={icons.download}/>"Save the picture"
+    </button>
+    <button disabled={not @has_settled} on.click={game.open_map()}>
+      <Icon name={icons.map}/>"Map"
     </button>
     if saves.unfinished is some(unfinished) {
       <button on.click={game.start(from: unfinished)}>

@@ -12,9 +12,13 @@ import ./sound
 // He's stone for as long as anything else is, but nobody wants to watch that for six seconds.
 const statue_speedup = 3.0
 
-pub type Phase = title | playing | paused | arrived(Progress)
+pub type Phase = title | playing | paused | arrived(Progress) | map
 
 pub var phase = Phase.title
+
+// The screen that the map leads back to.
+pub var before_map = Phase.title
+
 pub var outings = Outings(Progress {})
 pub live journey = @outings.current()
 pub var flourishes = Effects()
@@ -28,6 +32,13 @@ pub fn start(from: Progress = Progress {}) {
 }
 
 pub fn show_picture(of: Progress) { @phase = :arrived(of) }
+
+pub fn open_map() {
+  @before_map = @phase
+  @phase = :map
+}
+
+pub fn leave_map() { @phase = @before_map }
 
 pub fn pause() {
   if @phase == :playing { @phase = :paused }
@@ -70,7 +81,7 @@ pub fn advance(seconds: F64, now: F64) {
         events = controls.play_tick(edit @outings, now)
         for event in events { react_to(event) }
       }
-      :paused | :arrived(_) => {}
+      :paused | :arrived(_) | :map => {}
     }
   }
 }

@@ -1,4 +1,5 @@
 // The title card and the pause menu.
+import icons { Icon }
 import widgets/dialog
 import widgets/shortcuts
 import ./commands
@@ -22,6 +23,9 @@ pub view TitleCard() {
       } else {
         <button class="primary" autofocus on.click={game.start()}>"Set off"</button>
       }
+    </div>
+    <div class="row">
+      <button on.click={game.open_map()}><Icon name={icons.map}/>"Map"</button>
       if saves.finished is some(finished) {
         <button on.click={game.show_picture(finished)}>"See his last picture"</button>
       }
@@ -61,6 +65,7 @@ pub view PauseMenu() {
       <button class="primary" autofocus on.click={game.resume()}>"Carry on"</button>
       <button on.click={game.restart_garden()}>"Restart this garden"</button>
       <button on.click={game.take_detour()}>"Go around it, and lose a minute"</button>
+      <button on.click={game.open_map()}><Icon name={icons.map}/>"Map"</button>
     </div>
   </dialog.Dialog>
 }

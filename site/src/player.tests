@@ -1,5 +1,5 @@
 // Steps and questions that the page tests share. Spots are given in a garden's units.
-import test_tabs { BrowserTab, TestColor, css, open_tab, wait }
+import test_tabs { BrowserTab, TestColor, css, open_tab, role, wait }
 
 pub const garden = css("#garden")
 
@@ -62,6 +62,19 @@ pub fn go_around(tab: BrowserTab, gardens: Int = 1) {
   }
 
   wait(600ms)
+}
+
+// Opens the map from whichever screen this is, by way of the pause menu if he's playing.
+pub fn open_map(tab: BrowserTab) {
+  if tab.count(role(:button, "Map")) == 0 { tab.click("Pause") }
+  tab.click("Map")
+}
+
+pub fn open_gardens(tab: BrowserTab) -> List<Text> { tab.texts(css(".plot:not(.shut) h2")) }
+
+// The time, stones and flower that the map shows for a garden. The first is number 1.
+pub fn records_of(tab: BrowserTab, number: Int) -> List<Text> {
+  tab.texts(css(".plot:nth-child({number}) .record"))
 }
 
 pub fn stones(tab: BrowserTab) -> List<Text> { tab.texts(css(".stones .taken")) }

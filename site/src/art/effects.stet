@@ -26,6 +26,13 @@ pub type Effects {
 
 pub fn Effects.new() -> Effects { Effects {} }
 
+// As they are once nothing has happened for a while.
+pub fn Effects.at_rest(world: World) -> Effects {
+  var effects = Effects()
+  effects.advance(remark_seconds, world)
+  effects
+}
+
 pub fn Effects.show(edit self, event: Event, walk: Journey) {
   world = walk.world
   match event {

@@ -5,6 +5,7 @@ import ../rules/basilisk { Basilisk }
 import ../rules/garden { Garden }
 import ../rules/geometry { heading, point }
 import ../rules/journey { Journey }
+import ../rules/progress { GardenNumber }
 import ../rules/terrain { garden_height, garden_width }
 import ../rules/world { World }
 import ./backdrop { Hour }
@@ -55,6 +56,13 @@ pub fn draw_garden(brush: Brush, layers: Layers, walk: Journey, effects: Effects
       gate.draw_flower(brush, gate.petals[walk.progress.garden])
     })
   }
+}
+
+// A garden as he finds it, for the map.
+pub fn draw_miniature(canvas: HTMLCanvasElement, pixels: Int, garden: GardenNumber) {
+  visit = Journey.visit(garden)
+  layers = Layers(visit.world.garden, Hour.all[garden], pixels)
+  draw_garden(fit(canvas, pixels), layers, visit, Effects.at_rest(visit.world), 0)
 }
 
 // Before he sets off, he poses close up, and now and then peers over his sunglasses.

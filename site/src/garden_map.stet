@@ -1,0 +1,77 @@
+// The map, with the gardens along the path to the party and their records.
+import browser
+import icons { Icon }
+import ./art/scene
+import ./game { Phase }
+import ./rules/gardens
+import ./rules/progress { GardenNumber }
+import ./rules/score { stones_text, time_text }
+import ./saves
+
+// This is sharp on a phone, where a garden's picture is some 270 of the page's pixels wide.
+const miniature_pixels = 640
+
+fn show_miniature(canvas: HTMLCanvasElement, garden: GardenNumber) {
+  scene.draw_miniature(canvas, miniature_pixels, garden)
+  canvas.on_contextrestored(_ => scene.draw_miniature(canvas, miniature_pixels, garden))
+}
+
+table way_back_to(phase: Phase) -> Str {
+  :title      => "Back to the title"
+  :arrived(_) => "Back to the party"
+  else        => "Back to the walk"
+}
+
+fn press_key(event: KeyEvent) {
+  if event.key == "Escape" {
+    // Otherwise the same press would go on to close the pause menu.
+    event.prevent_default()
+    if not event.repeat { game.leave_map() }
+  }
+
+  // The Enter that opened the map may still be held.
+  if event.key == "Enter" and event.repeat { event.prevent_default() }
+}
+
+pub view GardenMap() {
+  <section class="map" tabindex="-1" on.keydown={press_key(event)}>
+    <header>
+      <h1>"The Way to " <em>"the Party"</em></h1>
+      <nav>
+        <button autofocus on.click={game.leave_map()}>
+          <Icon name={icons.arrow_left}/>{way_back_to(game.before_map)}
+        </button>
+      </nav>
+    </header>
+    <ol>
+      for garden in 0..gardens.all.size { <Plot garden={garden}/> }
+      <li class="party"><span>"The Party"</span></li>
+    </ol>
+  </section>
+}
+
+view Plot(garden: GardenNumber) {
+  live is_open = saves.records.is_open(garden)
+  live best = saves.records.best(garden)
+
+  <li class="plot" class.shut={not @is_open}>
+    <canvas aria-hidden="true" on.mount={show_miniature(element, garden)}></canvas>
+    <span class="numeral" aria-hidden="true">"{garden + 1}"</span>
+    if not @is_open {
+      <span class="padlock" role="img" aria-label="Shut"><Icon name={icons.lock}/></span>
+    }
+    <h2>{gardens.all[garden].name}</h2>
+    <dl>
+      <Record label="Best time" record={@best.tenths.map(time_text) else "–"}/>
+      <Record label="Fewest stones" record={@best.stones.map(stones_text) else "–"}/>
+      <Record label="Flower" record={if @best.has_flower { "Picked" } else { "–" }}/>
+    </dl>
+  </li>
+}
+
+view Record(label: Str, record: Str) {
+  <div>
+    <dt class="sr-only">{label}</dt>
+    <dd class="record">{record}</dd>
+  </div>
+}
