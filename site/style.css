@@ -116,6 +116,19 @@ canvas {
 dialog { width: 400px; background: var(--paper); color: var(--ink) }
 dialog button { width: 100% }
 
+/* The card at the end of a visit */
+
+.visit-card { width: 440px; text-align: center }
+.visit-card h2 { outline: none; color: #d12d70; font-size: 1.6rem; font-style: italic }
+.visit-card h2 small { display: block; color: var(--ink); font-size: 1rem; font-weight: normal }
+.visit-card dl { display: grid; grid-template-columns: repeat(3, 1fr); gap: 0; margin: 0 }
+.visit-card dl div { display: flex; flex-direction: column; align-items: center; gap: 2px }
+.visit-card dl div + div { border-left: 1px solid #d9b86c }
+.visit-card dd { margin: 0 }
+.visit-card .result { font-size: 1.25rem; font-weight: bold; white-space: nowrap }
+.visit-card fieldset { display: flex; flex-flow: row wrap; gap: 8px; margin: 0; padding: 0; border: 0 }
+.visit-card button { flex: 1; width: auto; min-height: 44px; white-space: nowrap }
+
 /* The arrival */
 
 .arrival { display: flex; flex-wrap: wrap; align-items: center; gap: 10px }
@@ -174,17 +187,13 @@ main:has(.map) { width: 100% }
 
 .plot canvas { border-radius: 9px; box-shadow: none }
 
-.plot h2 {
-  position: relative;
-  width: fit-content;
-  margin: -12px auto 0;
-  padding: 2px 12px 0;
-  border-radius: 10px 10px 0 0;
-  background: inherit;
-  font-size: 1rem;
-  line-height: 1.25;
-  white-space: nowrap;
-}
+.plot h2 { margin: 3px 0 1px; font-size: 1rem; line-height: 1.25; white-space: nowrap }
+.plot button { width: 100%; outline: none; background: none; text-align: center; opacity: 1 }
+
+/* The whole of a plot is its button. */
+.plot button::after { content: ""; position: absolute; z-index: 1; inset: 0 }
+.plot:has(button:enabled:hover) { box-shadow: 0 0 0 3px var(--gold), 0 10px 24px #142622aa }
+.plot:has(:focus-visible) { outline: 4px solid var(--gold); box-shadow: 0 0 0 6px var(--ink) }
 
 .plot .numeral, .plot .padlock { position: absolute; display: grid; place-items: center; border-radius: 50% }
 
@@ -262,7 +271,7 @@ main:has(.map) { width: 100% }
   .map { --plot-width: min(100vw - 84px, 320px) }
   .map header { justify-content: center }
   .map h1 { margin: 0; font-size: 1.5rem }
-  .map nav { position: fixed; z-index: 1; inset: auto 8px 10px; justify-content: center }
+  .map nav { position: fixed; z-index: 2; inset: auto 8px 10px; justify-content: center }
   .map nav button { padding-inline: 10px; font-size: 0.9rem }
   .map ol { grid-template-columns: minmax(0, 1fr); gap: 44px; max-width: 560px; padding: 26px 18px 76px }
   .map li { width: var(--plot-width); scroll-margin: 70px }

@@ -8,14 +8,20 @@ import ./menus { PauseMenu, TitleCard }
 import ./rules/play
 import ./rules/presses { Presses }
 import ./rules/world { World }
+import ./saves
 import ./stage { Stage }
 import ./status { StatusBar }
 import ./touch_pad { TouchPad }
+import ./visit_card { VisitCard }
 
 // No handler or task can go around `play.tick`, so its claims cover every tick that's played.
 claim never uses World.step except [play.tick, game.idle]
 claim never uses Presses.tick except [play.tick]
 claim never uses Presses.count_stone except [play.tick]
+
+// Nor can one save a walk but by `game.react_to`, which doesn't during a visit.
+claim never uses saves.keep except [game.react_to]
+claim never uses saves.finish except [game.react_to]
 
 fn press_key(event: KeyEvent) {
   // Whatever letter a keyboard gives it, a key that moves him or his shades does nothing else.
@@ -29,7 +35,7 @@ view Page() {
   <main class="light" on.keydown={press_key(event)} on.keyup={controls.release(event.code)}>
     match game.phase {
       :title => <div class="title-screen"><Stage/><TitleCard/></div>
-      :playing | :paused => {
+      :playing | :paused | :visited(_, _) => {
         <StatusBar/>
         <Stage/>
         <p class="hint" role="status">{game.journey.world.garden.hint}</p>
@@ -39,5 +45,6 @@ view Page() {
       :map => <GardenMap/>
     }
     if game.phase == :paused { <PauseMenu/> }
+    if game.phase is :visited(crossing, beaten) { <VisitCard crossing={crossing} beaten={beaten}/> }
   </main>
 }

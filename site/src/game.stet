@@ -1,9 +1,10 @@
 // The game that's being played, and how it keeps time with the screen.
 import ./art/effects { Effects }
 import ./controls
-import ./rules/journey { Event }
+import ./rules/journey { Crossing, Event }
 import ./rules/outings { Outings }
-import ./rules/progress { Progress }
+import ./rules/progress { GardenNumber, Progress }
+import ./rules/records { Feat }
 import ./rules/stones { ticks_a_second }
 import ./rules/world { World }
 import ./saves
@@ -12,11 +13,18 @@ import ./sound
 // He's stone for as long as anything else is, but nobody wants to watch that for six seconds.
 const statue_speedup = 3.0
 
-pub type Phase = title | playing | paused | arrived(Progress) | map
+pub type Phase =
+  | title
+  | playing
+  | paused
+  | arrived(Progress)
+  | map
+  // A visit has ended at its gate.
+  | visited(crossing: Crossing, beaten: List<Feat>)
 
 pub var phase = Phase.title
 
-// The screen that the map leads back to.
+// The screen that the map leads back to, however many visits come between.
 pub var before_map = Phase.title
 
 pub var outings = Outings(Progress {})
@@ -34,11 +42,26 @@ pub fn start(from: Progress = Progress {}) {
 pub fn show_picture(of: Progress) { @phase = :arrived(of) }
 
 pub fn open_map() {
-  @before_map = @phase
+  if not @outings.is_visiting() { @before_map = @phase }
   @phase = :map
 }
 
-pub fn leave_map() { @phase = @before_map }
+pub fn leave_map() {
+  @outings.end_visit()
+  @flourishes = Effects.at_rest(@journey.world)
+  @phase = @before_map
+}
+
+pub fn visit(garden: GardenNumber) {
+  @outings.begin_visit(garden)
+  @flourishes = Effects.at_rest(@journey.world)
+  resume()
+}
+
+// Whether the map was opened in the middle of a visit, which it can then lead back to.
+pub live has_paused_visit = @outings.is_visiting() and not @journey.has_arrived
+
+pub fn return_to_visit() { @phase = :paused }
 
 pub fn pause() {
   if @phase == :playing { @phase = :paused }
@@ -81,7 +104,7 @@ pub fn advance(seconds: F64, now: F64) {
         events = controls.play_tick(edit @outings, now)
         for event in events { react_to(event) }
       }
-      :paused | :arrived(_) | :map => {}
+      :paused | :arrived(_) | :map | :visited(_, _) => {}
     }
   }
 }
@@ -93,11 +116,20 @@ pub fn idle() {
   @outings.idle(controls.pointer)
 }
 
-fn react_to(event: Event) {
+pub fn react_to(event: Event) {
+  // A visit saves no walk, picture or time to the party, and never ends at the party.
+  claim if old @outings.is_visiting() {
+    saves.keep never called and saves.finish never called and show_picture never called
+  }
+
   @flourishes.show(event, @journey)
   sound.play(event)
-  if event is :crossed(crossing) { _ = saves.enter(crossing) }
-  if event != :left_garden { return }
+  if event is :crossed(crossing) {
+    beaten = saves.enter(crossing)
+    if @outings.is_visiting() { @phase = :visited(crossing, beaten) }
+  }
+
+  if event != :left_garden or @outings.is_visiting() { return }
   if @outings.walk.has_arrived {
     saves.finish(@outings.walk.progress)
     show_picture(@outings.walk.progress)

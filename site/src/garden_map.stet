@@ -1,6 +1,7 @@
 // The map, with the gardens along the path to the party and their records.
 import browser
 import icons { Icon }
+import widgets/list_keys
 import ./art/scene
 import ./game { Phase }
 import ./rules/gardens
@@ -22,35 +23,53 @@ table way_back_to(phase: Phase) -> Str {
   else        => "Back to the walk"
 }
 
-fn press_key(event: KeyEvent) {
-  if event.key == "Escape" {
-    // Otherwise the same press would go on to close the pause menu.
+pub view GardenMap() {
+  // The garden that last had the focus, which begins on the one that he's in.
+  var chosen: GardenNumber = game.journey.progress.garden
+
+  fn press_key(event: KeyEvent) {
+    if event.ctrl or event.meta or event.alt { return }
+    if event.key == "Escape" {
+      // Otherwise the same press would go on to close the pause menu.
+      event.prevent_default()
+      if event.repeat { return }
+      if game.has_paused_visit { game.return_to_visit() } else { game.leave_map() }
+    }
+
+    // The Enter that opened the map may still be held.
+    if event.key == "Enter" and event.repeat { event.prevent_default() }
+
+    // All four arrows go along the path.
+    move =
+      list_keys.move_for(event.key, :row) else list_keys.move_for(event.key, :column) else return
     event.prevent_default()
-    if not event.repeat { game.leave_map() }
+    open_count = saves.records.furthest + 1
+    next = list_keys.item_after(move, @chosen, gardens.all.size, :stop, i => i < open_count)
+    Window.focus("garden-{next else return}")
   }
 
-  // The Enter that opened the map may still be held.
-  if event.key == "Enter" and event.repeat { event.prevent_default() }
-}
-
-pub view GardenMap() {
   <section class="map" tabindex="-1" on.keydown={press_key(event)}>
     <header>
       <h1>"The Way to " <em>"the Party"</em></h1>
       <nav>
-        <button autofocus on.click={game.leave_map()}>
+        if game.has_paused_visit {
+          <button on.click={game.return_to_visit()}>"Back to the visit"</button>
+        }
+        <button on.click={game.leave_map()}>
           <Icon name={icons.arrow_left}/>{way_back_to(game.before_map)}
         </button>
       </nav>
     </header>
     <ol>
-      for garden in 0..gardens.all.size { <Plot garden={garden}/> }
+      for garden in 0..gardens.all.size {
+        <Plot garden={garden} on.focus={@chosen = garden}/>
+      }
       <li class="party"><span>"The Party"</span></li>
     </ol>
   </section>
 }
 
-view Plot(garden: GardenNumber) {
+view Plot(garden: GardenNumber, on.focus) {
   live is_open = saves.records.is_open(garden)
   live best = saves.records.best(garden)
 
@@ -60,7 +79,18 @@ view Plot(garden: GardenNumber) {
     if not @is_open {
       <span class="padlock" role="img" aria-label="Shut"><Icon name={icons.lock}/></span>
     }
-    <h2>{gardens.all[garden].name}</h2>
+    <h2>
+      <button
+        id="garden-{garden}"
+        class="plain"
+        disabled={not @is_open}
+        autofocus={garden == game.journey.progress.garden}
+        on.focus={on.focus()}
+        on.click={game.visit(garden)}
+      >
+        {gardens.all[garden].name}
+      </button>
+    </h2>
     <dl>
       <Record label="Best time" record={@best.tenths.map(time_text) else "–"}/>
       <Record label="Fewest stones" record={@best.stones.map(stones_text) else "–"}/>

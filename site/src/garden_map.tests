@@ -56,3 +56,45 @@ test "each garden shows its own records, and its own picture" {
 
   expect colors.map(color => color.b > 150) == [true, false]
 }
+
+test "the arrow keys go along the open gardens, and Enter visits one" {
+  set_time_limit(120s)
+  tab = open_tab("/")
+  tab.store(:local, "basilisk-records", `{"furthest": 2}`)
+  tab.press_in("Map", "enter")
+  expect tab.is_focused("The Lily Pond") and tab.is_disabled("The Gnome's Grotto")
+  for key in ["right", "down", "right"] { tab.press(key) }
+  expect tab.is_focused("The Fountain Court")
+  tab.press("left")
+  tab.press("enter")
+  expect tab.texts(css("h1")) == ["A visit to The Butterfly Terrace"]
+}
+
+test "an Enter that's held goes no further than the map, or than the pause menu on the way back" {
+  set_time_limit(120s)
+  tab = start_playing()
+  tab.click("Pause")
+  for (button, next) in [("Map", "Back to the walk"), ("Back to the walk", "Carry on")] {
+    tab.focus(button)
+    tab.key_down("enter")
+    tab.key_repeat("enter")
+    tab.key_up("enter")
+    expect tab.is_visible(next)
+  }
+}
+
+test "the map leads back to a paused visit, or out of it" {
+  set_time_limit(120s)
+  tab = player.open_small_tab()
+  player.visit(tab, "The Lily Pond")
+  wait(1s)
+  time = tab.texts(role(:timer))
+  open_map(tab)
+  if each(true, false) { tab.click("Back to the visit") } else { tab.press("escape") }
+  wait(500ms)
+  expect tab.is_visible("Carry on") and tab.texts(role(:timer)) == time and time != ["0.0 s"]
+  open_map(tab)
+  tab.click("Back to the title")
+  open_map(tab)
+  expect tab.texts(css(".map nav button")) == ["Back to the title"]
+}

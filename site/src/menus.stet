@@ -52,11 +52,11 @@ view Instructions() {
 }
 
 pub view PauseMenu() {
-  // The Esc that opened it may still be held.
+  // The Esc or the Enter that opened it may still be held.
   <dialog.Dialog
     aria-label="Paused"
     on.close={game.resume()}
-    on.keydown.escape={if event.repeat { event.prevent_default() }}
+    on.keydown={if event.repeat and event.key is "Escape" | "Enter" { event.prevent_default() }}
   >
     <div class="stack">
       <h2>"Catching his breath"</h2>
@@ -64,7 +64,9 @@ pub view PauseMenu() {
       <shortcuts.Sheet commands={commands.all}/>
       <button class="primary" autofocus on.click={game.resume()}>"Carry on"</button>
       <button on.click={game.restart_garden()}>"Restart this garden"</button>
-      <button on.click={game.take_detour()}>"Go around it, and lose a minute"</button>
+      if not game.outings.is_visiting() {
+        <button on.click={game.take_detour()}>"Go around it, and lose a minute"</button>
+      }
       <button on.click={game.open_map()}><Icon name={icons.map}/>"Map"</button>
     </div>
   </dialog.Dialog>

@@ -1,7 +1,16 @@
 // Steps and questions that the page tests share. Spots are given in a garden's units.
 import test_tabs { BrowserTab, TestColor, css, open_tab, role, wait }
+import ./rules/routes { Route }
 
 pub const garden = css("#garden")
+
+// A small window with a frame each tenth of a second, in which a whole crossing is quick to play.
+pub fn open_small_tab() -> BrowserTab {
+  tab = open_tab("/")
+  tab.resize(640, 480)
+  tab.set_frame_rate(10)
+  tab
+}
 
 pub fn start_playing() -> BrowserTab {
   tab = open_tab("/")
@@ -68,6 +77,49 @@ pub fn go_around(tab: BrowserTab, gardens: Int = 1) {
 pub fn open_map(tab: BrowserTab) {
   if tab.count(role(:button, "Map")) == 0 { tab.click("Pause") }
   tab.click("Map")
+}
+
+// Chooses a garden on the map, and waits for its first frame.
+pub fn visit(tab: BrowserTab, name: Str) {
+  open_map(tab)
+  tab.click(name)
+  wait(100ms)
+}
+
+// Restarts the garden, and plays the route by the keys and the pointer until he has left, or for
+// this many tenths of a second after its last act. A key that's down by then stays down.
+pub fn follow(tab: BrowserTab, route: Route, patience: Int = 30) {
+  title = tab.texts(css("h1"))
+  tab.press("r")
+  var now = 0, held: Str? = none
+  for (time, act) in route {
+    wait(100ms * (time - now))
+    now = time
+    match act {
+      :go(stride) => {
+        if held is some(key) { tab.key_up(key) }
+        held = match stride { :left => "left"; :still => none; :right => "right" }
+        if held is some(key) { tab.key_down(key) }
+      }
+      :spring => tab.press("space")
+      :glance(x, y) => {
+        aim_at(tab, x, y)
+        tab.pointer_down()
+        tab.pointer_up()
+      }
+    }
+  }
+
+  for _ in 0..patience {
+    if tab.count(role(:dialog)) > 0 or tab.texts(css("h1")) != title { return }
+    wait(100ms)
+  }
+}
+
+// Follows the route, and lets go once he has left.
+pub fn cross(tab: BrowserTab, route: Route) {
+  follow(tab, route)
+  tab.key_up("right")
 }
 
 pub fn open_gardens(tab: BrowserTab) -> List<Text> { tab.texts(css(".plot:not(.shut) h2")) }

@@ -30,7 +30,9 @@ fn animate(canvas: HTMLCanvasElement) {
     (number, pixels, wipe) = (game.journey.progress.garden, pixels_for(canvas), @wipes)
     brush = scene.fit(canvas, pixels)
     layers = scene.Layers(game.journey.world.garden, Hour.all[number], pixels)
-    while number == game.journey.progress.garden and pixels == pixels_for(canvas) and wipe == @wipes {
+    while number == game.journey.progress.garden
+        and pixels == pixels_for(canvas)
+        and wipe == @wipes {
       draw_frame(brush, layers, last_frame / 1000.0)
       now = await Window.next_frame()
 

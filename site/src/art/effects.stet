@@ -43,7 +43,7 @@ pub fn Effects.show(edit self, event: Event, walk: Journey) {
     :tumbled(:soaked, spot) => @burst(spot, 0xc8f2ff, 40)
     :tumbled(:prickled, spot) => @burst(spot, 0xd23c5c, 30)
     :crossed(_) => {}
-    :left_garden => self = Effects { curtain: 1.0 }
+    :left_garden => if not walk.is_visit { self = Effects { curtain: 1.0 } }
   }
 
   if remarks.remark_on(event, walk) is some(remark) {
