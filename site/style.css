@@ -116,6 +116,14 @@ canvas {
 dialog { width: 400px; background: var(--paper); color: var(--ink) }
 dialog button { width: 100% }
 
+/* Pars and rosettes */
+
+dd.par { color: #5d5563; font-style: italic }
+.rosette svg { display: block; width: 30px; height: 40px }
+.rosette-time { color: #4f8fe8 }
+.rosette-stones { color: #9a72f0 }
+.rosette-flower { color: #f0548f }
+
 /* The card at the end of a visit */
 
 .visit-card { width: 440px; text-align: center }
@@ -163,6 +171,8 @@ main:has(.map) { width: 100% }
 .map header { display: flex; flex-wrap: wrap; align-items: center; gap: 6px 18px; padding: 14px 20px }
 .map h1 { margin: 0 auto 0 0; font-size: 1.7rem; line-height: 1.1 }
 .map h1 em { color: #b81d5d }
+.map .total { display: flex; align-items: center; gap: 6px; margin: 0; font-size: 1.1rem; font-weight: bold }
+.map .total svg { width: 27px; height: 36px; color: #f0548f }
 .map nav { display: flex; gap: 8px }
 .map nav button { min-height: 44px; background: var(--paper); box-shadow: 0 2px 8px #14262244 }
 
@@ -216,6 +226,9 @@ main:has(.map) { width: 100% }
 .plot dl div + div { border-left: 1px solid #d9b86c88 }
 .plot dd { margin: 0; font-size: 0.85rem; line-height: 1.25; white-space: nowrap }
 .plot .record { font-weight: bold }
+.plot .par { font-size: 0.76rem }
+.plot .rosette { position: absolute; top: 100%; left: calc(50% - 12px) }
+.plot .rosette svg { width: 24px; height: 32px }
 
 /* A garden that's shut looks as though he has glanced at it. */
 .plot.shut { background: #dcdad5 }

@@ -4,8 +4,10 @@ import icons { Icon }
 import widgets/list_keys
 import ./art/scene
 import ./game { Phase }
+import ./rosette { Ribbons, Rosette }
 import ./rules/gardens
 import ./rules/progress { GardenNumber }
+import ./rules/records { Feat, all_rosettes }
 import ./rules/score { stones_text, time_text }
 import ./saves
 
@@ -51,6 +53,7 @@ pub view GardenMap() {
   <section class="map" tabindex="-1" on.keydown={press_key(event)}>
     <header>
       <h1>"The Way to " <em>"the Party"</em></h1>
+      <p class="total"><Ribbons/>"{saves.records.rosettes()} of {all_rosettes} rosettes"</p>
       <nav>
         if game.has_paused_visit {
           <button on.click={game.return_to_visit()}>"Back to the visit"</button>
@@ -71,7 +74,6 @@ pub view GardenMap() {
 
 view Plot(garden: GardenNumber, on.focus) {
   live is_open = saves.records.is_open(garden)
-  live best = saves.records.best(garden)
 
   <li class="plot" class.shut={not @is_open}>
     <canvas aria-hidden="true" on.mount={show_miniature(element, garden)}></canvas>
@@ -92,16 +94,23 @@ view Plot(garden: GardenNumber, on.focus) {
       </button>
     </h2>
     <dl>
-      <Record label="Best time" record={@best.tenths.map(time_text) else "–"}/>
-      <Record label="Fewest stones" record={@best.stones.map(stones_text) else "–"}/>
-      <Record label="Flower" record={if @best.has_flower { "Picked" } else { "–" }}/>
+      for feat in Feat.all { <Record garden={garden} feat={feat}/> }
     </dl>
   </li>
 }
 
-view Record(label: Str, record: Str) {
+view Record(garden: GardenNumber, feat: Feat) {
+  (best, par) = (saves.records.best(garden), gardens.all[garden].par)
+  (label, record, aim) = match feat {
+    :time => ("Best time", best.tenths.map(time_text), "par {time_text(par.tenths)}")
+    :stones => ("Fewest stones", best.stones.map(stones_text), "par {stones_text(par.stones)}")
+    :flower => ("Flower", if best.has_flower { some("Picked") } else { none }, "the flower")
+  }
+
   <div>
     <dt class="sr-only">{label}</dt>
-    <dd class="record">{record}</dd>
+    <dd class="record">{record else "–"}</dd>
+    <dd class="par">{aim}</dd>
+    if best.has_rosette(feat, par) { <dd><Rosette feat={feat}/></dd> }
   </div>
 }

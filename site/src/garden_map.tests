@@ -9,6 +9,8 @@ test "with nothing saved, only the Lily Pond is open, and there are no records" 
   expect tab.texts(css(".map h2")) == gardens.all.map(garden => garden.name)
   expect open_gardens(tab) == ["The Lily Pond"] and tab.count(role(:img, "Shut")) == 7
   expect tab.texts(css(".record")) == List.filled(24, "–")
+  expect tab.is_visible("0 of 24 rosettes") and tab.count(css(".rosette")) == 0
+  expect tab.texts(css(".plot:nth-child(8) .par")) == ["par 8.0 s", "par 4 stones", "the flower"]
   tab.click("Back to the title")
   expect tab.is_visible("Set off")
 }
@@ -48,6 +50,12 @@ test "each garden shows its own records, and its own picture" {
   expect records_of(tab, 1) == ["12.3 s", "3 stones", "–"]
   expect records_of(tab, 2) == ["7.0 s", "1 stone", "Picked"]
   expect records_of(tab, 3) == ["–", "–", "–"]
+  expect tab.is_visible("2 of 24 rosettes") and tab.count(css(".rosette")) == 2
+  for prize in ["the stones", "the flower"] {
+    expect tab.is_visible(
+      test_tabs.in_row("The Butterfly Terrace", role(:img, "A rosette for {prize}"))
+    )
+  }
 
   // The first has a pond where the second has brambles.
   colors = [1, 2].map(number => {

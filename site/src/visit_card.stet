@@ -2,10 +2,11 @@
 import icons { Icon }
 import widgets/dialog
 import ./game
+import ./rosette { Rosette }
 import ./rules/gardens
 import ./rules/journey { Crossing }
 import ./rules/progress { GardenNumber }
-import ./rules/records { Feat }
+import ./rules/records { Best, Feat }
 import ./rules/score { stones_text, time_text }
 
 pub view VisitCard(crossing: Crossing, beaten: List<Feat>) {
@@ -29,15 +30,9 @@ pub view VisitCard(crossing: Crossing, beaten: List<Feat>) {
         <small>"He has crossed "</small>{gardens.all[crossing.garden].name}
       </h2>
       <dl>
-        <Result label="Time" is_record={beaten.has(:time)}>
-          {time_text(crossing.score.tenths)}
-        </Result>
-        <Result label="Stones" is_record={beaten.has(:stones)}>
-          {stones_text(crossing.score.stones)}
-        </Result>
-        <Result label="Flower" is_record={beaten.has(:flower)}>
-          if crossing.has_flower { "Picked" } else { "Missed" }
-        </Result>
+        for feat in Feat.all {
+          <Result crossing={crossing} feat={feat} is_record={beaten.has(feat)}/>
+        }
       </dl>
       <fieldset class="row" disabled={not @has_settled}>
         <button class="primary" on.click={game.visit(crossing.garden)}>"Try again"</button>
@@ -50,10 +45,20 @@ pub view VisitCard(crossing: Crossing, beaten: List<Feat>) {
   </dialog.AlertDialog>
 }
 
-view Result(label: Str, is_record: Bool, children: view()) {
+view Result(crossing: Crossing, feat: Feat, is_record: Bool) {
+  (score, par) = (crossing.score, gardens.all[crossing.garden].par)
+  alone = Best { tenths: score.tenths, stones: score.stones, has_flower: crossing.has_flower }
+  (label, outcome, aim) = match feat {
+    :time => ("Time", time_text(score.tenths), "par {time_text(par.tenths)}")
+    :stones => ("Stones", stones_text(score.stones), "par {stones_text(par.stones)}")
+    :flower => ("Flower", if crossing.has_flower { "Picked" } else { "Missed" }, "for the hostess")
+  }
+
   <div>
     <dt>{label}</dt>
-    <dd class="result">children()</dd>
+    <dd class="result">{outcome}</dd>
+    <dd class="par">{aim}</dd>
     if is_record { <dd class="badge primary">"New record"</dd> }
+    if alone.has_rosette(feat, par) { <dd><Rosette feat={feat}/></dd> }
   </div>
 }

@@ -21,6 +21,7 @@ test "three visits set the Lily Pond's records one by one, and save no walk" {
   cross(tab, across_lily_pond(123, 3))
   expect results(tab) == ["12.3 s", "3 stones", "Missed"]
     and records_named(tab) == ["Time", "Stones"]
+  expect tab.count(css(".rosette")) == 0
   wait(2s)
   expect tab.texts(css(".visit-card button")) == ["Try again", "Next garden", "Map"]
 
@@ -127,4 +128,40 @@ test "nothing that's pressed in the first moments dismisses the card" {
   tab.press("tab")
   tab.press("enter")
   expect tab.count(role(:dialog)) == 0 and tally(tab) == ["0 stones", "0.0 s"]
+}
+
+test "every garden's pars can be met with the keys and the pointer" {
+  set_time_limit(180s)
+  garden = each(0..8)
+  tab = open_small_tab()
+  tab.store(:local, "basilisk-records", `{"furthest": 7}`)
+  visit(tab, gardens.all[garden].name)
+  cross(tab, routes.at_par[garden])
+  expect results(tab)[1] == stones_text(gardens.all[garden].par.stones)
+  for prize in ["the time", "the stones"] {
+    expect tab.is_visible(role(:img, "A rosette for {prize}"))
+  }
+}
+
+test "a visit to the last garden ends at its card, however he hurries, and not at the party" {
+  set_time_limit(120s)
+  tab = open_small_tab()
+  save = `{"finished": {"garden": 7, "ticks": 62000, "self_portraits": 1}, "best_ticks": 62000}`
+  tab.store(:local, "basilisk", save)
+  visit(tab, "The Last Terrace")
+  player.follow(tab, routes.at_par[7])
+  for _ in 0..20 {
+    tab.key_repeat("right")
+    tab.press("space")
+    wait(200ms)
+  }
+
+  expect tab.texts(css(".visit-card button")) == ["Try again", "Map"]
+  expect tab.stored(:local, "basilisk") == save
+  tab.key_up("right")
+  tab.press("escape")
+  tab.click("Back to the title")
+  expect tab.is_visible("At his most punctual, he was 5:10 late.")
+  tab.click("See his last picture")
+  expect tab.is_visible("On show: a self-portrait.")
 }

@@ -2,6 +2,7 @@
 import ./basilisk { Basilisk }
 import ./gaze { Gaze, Obstacle, Role }
 import ./geometry { Point, Rect, Shape, point, rect }
+import ./score { Score }
 import ./stones { Stones }
 import ./terrain { Terrain, garden_height, garden_width }
 import ./things { Thing }
@@ -26,6 +27,7 @@ fn Mirror.shape(self) -> Shape {
 pub data Garden {
   name: Text,
   hint: Text,
+  par: Score,
   start: Point,
   gate: Point,
   flower: Point,

@@ -1,6 +1,8 @@
 // The gardens between the basilisk and the party, in order. Each brings in one new idea.
+// routes.tests has a way to meet each one's pars.
 import ./garden { Garden, Material, Wall }
 import ./geometry { Point, point, rect }
+import ./score { Score }
 import ./things { Kind, Motion, Thing }
 
 pub const all: List<Garden> = [
@@ -17,6 +19,7 @@ pub const all: List<Garden> = [
 const lily_pond = Garden {
   name: "The Lily Pond",
   hint: "Point at a falling leaf and click to lower your shades. Then spring across it.",
+  par: Score { tenths: 55, stones: 2 },
   start: point(190, 590),
   gate: point(1190, 590),
   flower: point(640, 290),
@@ -34,6 +37,7 @@ const lily_pond = Garden {
 const butterfly_terrace = Garden {
   name: "The Butterfly Terrace",
   hint: "Stone lasts six seconds. Build a staircase. That flower would make a nice present, too.",
+  par: Score { tenths: 60, stones: 3 },
   start: point(150, 620),
   gate: point(1190, 320),
   flower: point(690, 110),
@@ -50,6 +54,7 @@ const butterfly_terrace = Garden {
 const fountain_court = Garden {
   name: "The Fountain Court",
   hint: "Catch each jet at the height you need. Only three things stay stone: the oldest wakes first.",
+  par: Score { tenths: 85, stones: 3 },
   start: point(140, 600),
   gate: point(1190, 600),
   flower: point(490, 150),
@@ -71,6 +76,7 @@ const fountain_court = Garden {
 const grotto = Garden {
   name: "The Gnome's Grotto",
   hint: "A gnome holds the gate shut. Cross over, then bounce a glance off the pond to reach him.",
+  par: Score { tenths: 55, stones: 3 },
   start: point(170, 430),
   gate: point(1190, 430),
   flower: point(670, 190),
@@ -88,6 +94,7 @@ const grotto = Garden {
 const orchard = Garden {
   name: "The Urn Orchard",
   hint: "Glance off the side of an urn to see around a corner. Its middle looks straight back at you.",
+  par: Score { tenths: 70, stones: 2 },
   start: point(150, 600),
   gate: point(1190, 600),
   flower: point(520, 200),
@@ -105,6 +112,7 @@ const orchard = Garden {
 const long_water = Garden {
   name: "The Long Water",
   hint: "Catch each koi near the top of its leap, and keep moving. Mind your own reflection.",
+  par: Score { tenths: 75, stones: 3 },
   start: point(125, 540),
   gate: point(1200, 540),
   flower: point(930, 190),
@@ -127,6 +135,7 @@ const long_water = Garden {
 const looking_glass_walk = Garden {
   name: "The Looking-Glass Walk",
   hint: "Two gnomes and a fountain make three. Stand under a looking glass, and look up.",
+  par: Score { tenths: 60, stones: 3 },
   start: point(150, 620),
   gate: point(1060, 620),
   flower: point(800, 370),
@@ -155,6 +164,7 @@ const looking_glass_walk = Garden {
 const last_terrace = Garden {
   name: "The Last Terrace",
   hint: "You can hear the band, and someone is throwing the china. One more gnome!",
+  par: Score { tenths: 80, stones: 4 },
   start: point(135, 630),
   gate: point(1190, 270),
   flower: point(860, 140),

@@ -114,8 +114,7 @@ const routes: List<List<Move>> = [
   ],
 ]
 
-fn outcome_of_route(number: Int) -> Text {
-  var robot = Robot { world: World(all[number]) }
+fn outcome_of_route(edit robot: Robot, number: Int) -> Text {
   for i, move in routes[number] + [Move.run(all[number].gate.x)] {
     if not robot.make(move) { return "stuck at move {i}" }
   }
@@ -123,8 +122,11 @@ fn outcome_of_route(number: Int) -> Text {
   if not robot.is_through { "shut out" } else if robot.has_flower { "through" } else { "no flower" }
 }
 
-test "every garden can be crossed, with its flower" {
-  expect outcome_of_route(each(0..8)) == "through"
+test "every garden can be crossed, with its flower, and that's too leisurely for its par" {
+  number = each(0..8)
+  var robot = Robot { world: World(all[number]) }
+  expect outcome_of_route(edit robot, number) == "through"
+  expect robot.world.stones.now / 20 > all[number].par.tenths
 }
 
 test "no garden can be crossed just by running and springing from its first bank" {

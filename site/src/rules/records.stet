@@ -3,6 +3,7 @@ import json { Json }
 import ./gardens
 import ./journey { Crossing }
 import ./progress { GardenNumber }
+import ./score { Score }
 
 // The three records that a garden keeps.
 pub type Feat = time | stones | flower
@@ -10,6 +11,16 @@ pub type Feat = time | stones | flower
 // Each may have come from a different crossing.
 pub data Best { tenths: Size? = none, stones: Size? = none, has_flower: Bool = false }
 pub Best is Json
+
+pub fn Best.has_rosette(self, feat: Feat, par: Score) -> Bool {
+  match feat {
+    :time => @tenths is some(tenths) and tenths <= par.tenths
+    :stones => @stones is some(stones) and stones <= par.stones
+    :flower => @has_flower
+  }
+}
+
+pub const all_rosettes = gardens.all.size * Feat.all.size
 
 // Only this file can change them. Gardens open in order, so `furthest` says which are open.
 pub type Records { pub readonly furthest: GardenNumber = 0, bests: Map<GardenNumber, Best> = Map() }
@@ -19,6 +30,15 @@ pub Records is Json
 pub fn Records.new() -> Records { Records {} }
 pub fn Records.is_open(self, garden: GardenNumber) -> Bool { garden <= @furthest }
 pub fn Records.best(self, garden: GardenNumber) -> Best { @bests.get(garden) else Best {} }
+
+pub fn Records.rosettes(self) -> Int {
+  var count = 0
+  for number, garden in gardens.all {
+    count += Feat.all.count(feat => @best(number).has_rosette(feat, garden.par))
+  }
+
+  count
+}
 
 // No record has got worse, and no garden has shut.
 pub spec fn Records.are_as_good_as(self, before: Records) -> Bool {

@@ -39,6 +39,24 @@ test "crossing the last garden opens nothing beyond it" {
   expect records.furthest == 7
 }
 
+test "a record at or under par earns a rosette, and so does the flower" {
+  var records = Records()
+  expect records.rosettes() == 0 and all_rosettes == 24
+
+  // The Lily Pond's pars are 5.5 seconds and 2 stones, and the next garden's are 6.0 and 3.
+  for (garden, ticks, stones, has_flower, rosettes) in [
+    (0, 1120, 3, false, 0),
+    (0, 1119, 3, false, 1),
+    (0, 9000, 2, false, 2),
+    (0, 9000, 9, true, 3),
+    (0, 800, 1, true, 3),
+    (1, 1200, 3, false, 5),
+  ] {
+    _ = records.enter(crossing_of(garden, ticks, stones, has_flower))
+    expect records.rosettes() == rosettes
+  }
+}
+
 type Few = Int where 1 <= it <= 5
 
 type Step =

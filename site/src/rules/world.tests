@@ -1,12 +1,14 @@
 import ./garden { Wall }
 import ./geometry { point, rect }
 import ./things { Thing }
+import ./score
 
 // He starts on a lawn with an urn behind him. Ahead of him are a pond and then some brambles.
 fn world_with(things: [Thing]) -> World {
   World(Garden {
     name: "",
     hint: "",
+    par: score.Score { tenths: 0, stones: 0 },
     start: point(300, 600),
     gate: point(360, 600),
     flower: point(300, 440),
