@@ -39,7 +39,9 @@ canvas {
 
 #garden { cursor: crosshair; touch-action: none; user-select: none }
 
-.hint { margin: 0; font-size: 1.15rem; font-style: italic; text-align: center }
+.hint { position: relative; margin: 0; font-size: 1.15rem; font-style: italic; text-align: center }
+.hint:has(.news) span { opacity: 0 }
+.news { position: absolute; inset: 0; color: var(--gold) }
 
 /* The status bar */
 
@@ -143,6 +145,8 @@ dd.par { color: #5d5563; font-style: italic }
 .arrival div { flex: 1 1 420px }
 .arrival h1 { margin: 0; outline: none; font-size: 1.25rem }
 .arrival p { margin: 0; font-size: 0.95rem; font-style: italic; line-height: 1.25 }
+
+.toasts { --toasts-inset: 1rem 1rem auto auto }
 
 @media (prefers-reduced-motion: no-preference) {
   #picture { animation: develop 1.4s ease-out }

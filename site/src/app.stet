@@ -5,6 +5,7 @@ import ./controls
 import ./game
 import ./garden_map { GardenMap }
 import ./menus { PauseMenu, TitleCard }
+import ./news
 import ./rules/play
 import ./rules/presses { Presses }
 import ./rules/world { World }
@@ -38,7 +39,7 @@ view Page() {
       :playing | :paused | :visited(_, _) => {
         <StatusBar/>
         <Stage/>
-        <p class="hint" role="status">{game.journey.world.garden.hint}</p>
+        <Hint/>
         <TouchPad/>
       }
       :arrived(progress) => <Arrival progress={progress}/>
@@ -47,4 +48,14 @@ view Page() {
     if game.phase == :paused { <PauseMenu/> }
     if game.phase is :visited(crossing, beaten) { <VisitCard crossing={crossing} beaten={beaten}/> }
   </main>
+}
+
+// News of a record lies over the hint, so that the garden is neither covered nor moved.
+view Hint() {
+  <p class="hint" role="status">
+    <span>{game.journey.world.garden.hint}</span>
+    if news.latest is some(headline) and not game.journey.is_visit {
+      <strong class="news">{headline}</strong>
+    }
+  </p>
 }

@@ -1,6 +1,8 @@
 // The game that's being played, and how it keeps time with the screen.
+import widgets/toasts
 import ./art/effects { Effects }
 import ./controls
+import ./news
 import ./rules/journey { Crossing, Event }
 import ./rules/outings { Outings }
 import ./rules/progress { GardenNumber, Progress }
@@ -124,16 +126,21 @@ pub fn react_to(event: Event) {
 
   @flourishes.show(event, @journey)
   sound.play(event)
-  if event is :crossed(crossing) {
-    beaten = saves.enter(crossing)
-    if @outings.is_visiting() { @phase = :visited(crossing, beaten) }
-  }
-
+  if event is :crossed(crossing) { report(crossing, saves.enter(crossing)) }
   if event != :left_garden or @outings.is_visiting() { return }
   if @outings.walk.has_arrived {
     saves.finish(@outings.walk.progress)
     show_picture(@outings.walk.progress)
   } else {
     saves.keep(@outings.walk.progress)
+  }
+}
+
+fn report(crossing: Crossing, beaten: List<Feat>) {
+  if @outings.is_visiting() {
+    @phase = :visited(crossing, beaten)
+  } else if not beaten.is_empty() {
+    headline = news.headline(crossing, beaten)
+    if @journey.has_arrived { toasts.show(headline, kind: :success) } else { news.announce(headline) }
   }
 }

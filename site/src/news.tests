@@ -1,0 +1,55 @@
+// Records that are set on a walk.
+import test_tabs { css, role, wait }
+import ./player { cross, follow, open_map, open_small_tab, records_of }
+import ./rules/routes { across_lily_pond }
+
+with test_tabs
+
+const news = css(".news")
+
+test "a restarted garden's record is of its last try, and is announced while he plays on" {
+  set_time_limit(180s)
+  tab = open_small_tab()
+  tab.click("Set off")
+  wait(100ms)
+
+  // This stops short of the last dash to the gate.
+  dawdle = across_lily_pond(200, 5)
+  follow(tab, dawdle[..dawdle.size - 1].list(), patience: 140)
+  expect tab.texts(role(:timer)) == ["0:20 late"] and player.stones(tab) == []
+
+  cross(tab, across_lily_pond(110, 2))
+  expect tab.texts(news) == ["New records for The Lily Pond: 11.0 s, 2 stones"]
+  expect tab.texts(css("h1")) == ["2 of 8 The Butterfly Terrace"]
+  expect tab.texts(role(:timer)) == ["0:31 late"]
+  garden = tab.bounding_box(player.garden)
+  expect not tab.bounding_box(news).overlaps(garden)
+
+  wait(4s)
+  expect not tab.is_visible(news) and tab.has_text(css(".hint"), "Build a staircase.")
+  expect tab.texts(role(:timer)) == ["0:35 late"] and tab.bounding_box(player.garden) == garden
+  open_map(tab)
+  expect records_of(tab, 1) == ["11.0 s", "2 stones", "–"]
+}
+
+test "a crossing that beats nothing isn't announced" {
+  set_time_limit(120s)
+  tab = open_small_tab()
+  tab.store(:local, "basilisk-records", `{"bests": [[0, {"tenths": 50, "stones": 2}]]}`)
+  tab.click("Set off")
+  wait(100ms)
+  cross(tab, across_lily_pond(50, 2))
+  expect tab.texts(css("h1")) == ["2 of 8 The Butterfly Terrace"] and not tab.is_visible(news)
+}
+
+test "a record in the last garden is announced at the party" {
+  set_time_limit(120s)
+  tab = open_small_tab()
+  tab.store(:local, "basilisk", `{"unfinished": {"garden": 7}}`)
+  tab.store(:local, "basilisk-records", `{"bests": [[7, {"tenths": 1, "has_flower": true}]]}`)
+  tab.click("Back to garden 8")
+  wait(100ms)
+  cross(tab, routes.at_par[7])
+  expect tab.has_text(css("h1"), "He made it")
+  expect tab.is_visible("A new record for The Last Terrace: 4 stones")
+}
