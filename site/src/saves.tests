@@ -1,6 +1,10 @@
-import test_tabs { BrowserTab, css, open_blank_tab, open_tab, role }
-import ./player { go_around, start_in_garden, start_playing }
+import test_tabs { BrowserTab, css, open_blank_tab, open_tab, role, wait }
+import ./player {
+  cross, go_around, open_gardens, open_map, open_small_tab, records_of, start_in_garden,
+  start_playing, visit,
+}
 import ./rules/records { Best }
+import ./rules/routes { across_lily_pond }
 
 with test_tabs
 
@@ -103,4 +107,91 @@ test "a flower that's picked in a garden that he then goes around earns nothing"
 
   tab.reload()
   expect earned(tab) == (8, [])
+}
+
+test "a flower that he picks and then takes around the garden is the walk's, and no record" {
+  set_time_limit(120s)
+  tab = open_small_tab()
+  tab.click("Set off")
+  wait(100ms)
+  player.follow(tab, routes.at_par[0], patience: 8)
+  go_around(tab)
+  tab.reload()
+  tab.click("Back to garden 2")
+  expect tab.texts(css(".flowers")) == ["1 flower"] and earned(tab) == (2, [])
+}
+
+test "open gardens outlast a reload and a new walk" {
+  set_time_limit(120s)
+  tab = open_small_tab()
+  tab.click("Set off")
+  go_around(tab, gardens: 2)
+  tab.reload()
+  tab.click("Start afresh")
+  wait(100ms)
+  cross(tab, across_lily_pond(50, 2))
+  open_map(tab)
+  expect open_gardens(tab).size == 3 and records_of(tab, 1) == ["5.0 s", "2 stones", "–"]
+}
+
+test "an earlier save's rosettes outlast that walk and the next" {
+  set_time_limit(120s)
+  tab = open_small_tab()
+  tab.store(:local, "basilisk", `{"unfinished": {"garden": 4, "flowers": [0, 2]}}`)
+  tab.reload()
+  open_map(tab)
+  expect open_gardens(tab).size == 5 and tab.is_visible("2 of 24 rosettes")
+  expect tab.texts(css(".record")).filter(record => record != "–") == ["Picked", "Picked"]
+  tab.click("Back to the title")
+  tab.click("Back to garden 5")
+  expect tab.texts(css(".flowers")) == ["2 flowers"]
+  go_around(tab, gardens: 4)
+  wait(1400ms)
+  tab.click("Play again")
+  wait(100ms)
+  cross(tab, across_lily_pond(60, 3))
+  tab.reload()
+  open_map(tab)
+  expect tab.is_visible("2 of 24 rosettes") and records_of(tab, 3) == ["–", "–", "Picked"]
+}
+
+test "two tabs each keep the other's records" {
+  set_time_limit(180s)
+  tabs = [open_small_tab(), open_small_tab()]
+  for (tab, tenths, stones) in [(tabs[0], 100, 4), (tabs[1], 140, 2)] {
+    visit(tab, "The Lily Pond")
+    cross(tab, across_lily_pond(tenths, stones))
+    expect tab.texts(css(".result"))[0] == "{tenths / 10}.0 s"
+  }
+
+  for tab in tabs {
+    tab.reload()
+    open_map(tab)
+    expect records_of(tab, 1) == ["10.0 s", "2 stones", "–"]
+  }
+}
+
+test "a record that another tab has set is kept and isn't beaten, though this tab never heard of it" {
+  set_time_limit(120s)
+  tab = open_small_tab()
+  visit(tab, "The Lily Pond")
+  other = `{"furthest": 5, "bests": [[0, {"tenths": 40, "stones": 4}]]}`
+  tab.store(:local, "basilisk-records", other, is_heard: false)
+  cross(tab, across_lily_pond(50, 2))
+  expect tab.texts(css(".visit-card div:has(> .badge) dt")) == ["Stones"]
+  expect stored_records(tab).best(0) == Best { tenths: 40, stones: 2 } and earned(tab) == (6, [])
+}
+
+test "records last for as long as the page, though the browser can't save" {
+  set_time_limit(120s)
+  tab = open_small_tab()
+  tab.set_storage_full(true)
+  for route in [across_lily_pond(55, 3), across_lily_pond(60, 2)] {
+    visit(tab, "The Lily Pond")
+    cross(tab, route)
+    wait(2s)
+  }
+
+  open_map(tab)
+  expect open_gardens(tab).size == 2 and records_of(tab, 1) == ["5.5 s", "2 stones", "–"]
 }
