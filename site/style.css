@@ -161,32 +161,33 @@ dd.par { color: #5d5563; font-style: italic }
 main:has(.map) { width: 100% }
 
 .map {
-  --plot-width: clamp(232px, min(26vw, 32dvh), 380px);
+  --plot-width: clamp(232px, min(26vw, 30.5dvh), 380px);
   position: relative;
   display: grid;
   grid-template-rows: auto 1fr;
   min-height: 100dvh;
   outline: none;
-  background: linear-gradient(#62ad48, #1f4550);
   color: var(--ink);
 }
 
-.map header, .map ol { position: relative; width: min(100%, var(--plot-width) * 4.4); margin: 0 auto }
-.map header { display: flex; flex-wrap: wrap; align-items: center; gap: 6px 18px; padding: 14px 20px }
+.estate { position: absolute; height: 100%; aspect-ratio: auto; border-radius: 0; box-shadow: none }
+
+.map header, .map ol { position: relative; width: min(100%, var(--plot-width) * 4.6); margin: 0 auto }
+.map header { display: flex; flex-wrap: wrap; align-items: center; gap: 6px 18px; padding: 10px 20px }
 .map h1 { margin: 0 auto 0 0; font-size: 1.7rem; line-height: 1.1 }
 .map h1 em { color: #b81d5d }
 .map .total { display: flex; align-items: center; gap: 6px; margin: 0; font-size: 1.1rem; font-weight: bold }
 .map .total svg { width: 27px; height: 36px; color: #f0548f }
 .map nav { display: flex; gap: 8px }
-.map nav button { min-height: 44px; background: var(--paper); box-shadow: 0 2px 8px #14262244 }
+.map nav button { min-height: 44px; border: 2px solid var(--paper); background: var(--yew); color: var(--paper) }
 
 .map ol {
   display: grid;
   grid-template-columns: repeat(3, var(--plot-width));
   grid-auto-rows: 1fr;
   place-content: center space-evenly;
-  gap: 50px 0;
-  padding: 22px 0;
+  gap: 48px 0;
+  padding: 12px 0 32px;
   list-style: none;
 }
 
@@ -225,7 +226,7 @@ main:has(.map) { width: 100% }
 .plot .padlock { inset: 19% calc(50% - 24px) auto; height: 48px; background: #26202ecc; color: var(--gold) }
 .plot .padlock svg { width: 24px; height: 24px }
 
-.plot dl { display: grid; grid-template-columns: repeat(3, 1fr); gap: 0; margin: 0; text-align: center }
+.plot dl { display: grid; grid-template-columns: 1fr 1.2fr 1fr; gap: 0; margin: 0; text-align: center }
 .plot dl div { position: relative; display: block }
 .plot dl div + div { border-left: 1px solid #d9b86c88 }
 .plot dd { margin: 0; font-size: 0.85rem; line-height: 1.25; white-space: nowrap }
@@ -283,15 +284,20 @@ main:has(.map) { width: 100% }
   .title-card h1 { font-size: 1.4rem }
 }
 
-/* The path winds down a narrow map, and the way back stays under a thumb. */
+/* Where the map scrolls a long way, the way back stays under a thumb. */
+@media (max-width: 759px), (max-height: 620px) {
+  .map nav { position: fixed; z-index: 2; inset: auto 8px 10px; justify-content: center; pointer-events: none }
+  .map nav button { padding-inline: 10px; font-size: 0.9rem; pointer-events: auto }
+  .map ol { padding-bottom: 84px }
+  .map button { scroll-margin: 170px }
+}
+
 @media (max-width: 759px) {
   .map { --plot-width: min(100vw - 84px, 320px) }
   .map header { justify-content: center }
   .map h1 { margin: 0; font-size: 1.5rem }
-  .map nav { position: fixed; z-index: 2; inset: auto 8px 10px; justify-content: center }
-  .map nav button { padding-inline: 10px; font-size: 0.9rem }
-  .map ol { grid-template-columns: minmax(0, 1fr); gap: 44px; max-width: 560px; padding: 26px 18px 76px }
-  .map li { width: var(--plot-width); scroll-margin: 70px }
+  .map ol { grid-template-columns: minmax(0, 1fr); gap: 44px; max-width: 560px; padding: 26px 18px 64px }
+  .map li { width: var(--plot-width) }
   .map li:nth-child(even) { justify-self: end }
 }
 

@@ -143,6 +143,15 @@ class WipedCanvases(unittest.TestCase):
                     reset_graphics()
                     tab.expect_soon(f"{colors} == '{before}'")
 
+    def test_the_map_and_its_pictures_look_as_they_did_after_a_wipe(self):
+        open_page("Map")
+        colors = """[...document.querySelectorAll('canvas')]
+          .map(canvas => canvas.getContext('2d').getImageData(20, 20, 1, 1).data.join()).join(' ')"""
+        tab.expect_soon(f"{colors}.split(' ').filter(it => it.endsWith(',255')).length == 9")
+        before = tab.evaluate(colors)
+        reset_graphics()
+        tab.expect_soon(f"{colors} == '{before}'")
+
 
 def watch_snail():
     """Starts a walk, and points at the snail. A glance then petrifies it, or a leaf in the way."""

@@ -141,6 +141,10 @@ fn report(crossing: Crossing, beaten: List<Feat>) {
     @phase = :visited(crossing, beaten)
   } else if not beaten.is_empty() {
     headline = news.headline(crossing, beaten)
-    if @journey.has_arrived { toasts.show(headline, kind: :success) } else { news.announce(headline) }
+    if @journey.has_arrived {
+      toasts.show(headline, kind: :success)
+    } else {
+      news.announce(headline)
+    }
   }
 }

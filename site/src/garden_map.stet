@@ -2,10 +2,13 @@
 import browser
 import icons { Icon }
 import widgets/list_keys
+import ./art/brush { Brush }
+import ./art/estate
 import ./art/scene
 import ./game { Phase }
 import ./rosette { Ribbons, Rosette }
 import ./rules/gardens
+import ./rules/geometry { rect }
 import ./rules/progress { GardenNumber }
 import ./rules/records { Feat, all_rosettes }
 import ./rules/score { stones_text, time_text }
@@ -17,6 +20,31 @@ const miniature_pixels = 640
 fn show_miniature(canvas: HTMLCanvasElement, garden: GardenNumber) {
   scene.draw_miniature(canvas, miniature_pixels, garden)
   canvas.on_contextrestored(_ => scene.draw_miniature(canvas, miniature_pixels, garden))
+}
+
+fn paint_estate(canvas: HTMLCanvasElement) {
+  frame = canvas.get_bounding_client_rect()
+  stops = document.query_selector_all(".map li").map(stop => {
+    place = stop.get_bounding_client_rect()
+    (left, top) = (place.x - frame.x, place.y - frame.y)
+    rect(left, top, left + place.width, top + place.height)
+  })
+
+  scale = min(window.device_pixel_ratio, 2.0)
+  canvas.width = (frame.width * scale).round()
+  canvas.height = (frame.height * scale).round()
+  pen = canvas.get_context("2d") else panic("the canvas has no 2D context")
+  pen.scale(scale, scale)
+  estate.draw(Brush { pen }, rect(0, 0, frame.width, frame.height), stops)
+}
+
+// The path has to follow the gardens whenever they're laid out afresh.
+fn show_estate(canvas: HTMLCanvasElement) {
+  canvas.on_contextrestored(_ => paint_estate(canvas))
+  loop {
+    paint_estate(canvas)
+    await Window.wait_for(["resize"])
+  }
 }
 
 table way_back_to(phase: Phase) -> Str {
@@ -51,6 +79,7 @@ pub view GardenMap() {
   }
 
   <section class="map" tabindex="-1" on.keydown={press_key(event)}>
+    <canvas class="estate" aria-hidden="true" on.mount={await show_estate(element)}></canvas>
     <header>
       <h1>"The Way to " <em>"the Party"</em></h1>
       <p class="total"><Ribbons/>"{saves.records.rosettes()} of {all_rosettes} rosettes"</p>

@@ -106,3 +106,43 @@ test "the map leads back to a paused visit, or out of it" {
   open_map(tab)
   expect tab.texts(css(".map nav button")) == ["Back to the title"]
 }
+
+fn is_gravel(color: test_tabs.TestColor) -> Bool { color.r > 200 and color.r > color.g > color.b }
+
+test "the path runs under every garden to the party, however the window is resized" {
+  set_time_limit(120s)
+  tab = open_tab("/")
+  open_map(tab)
+  for (width, height) in [(1280, 800), (360, 640), (844, 390)] {
+    tab.resize(width, height)
+    wait(100ms)
+    estate = tab.bounding_box(css(".estate"))
+    for plot in tab.bounding_boxes(css(".plot")) {
+      (x, y) = (plot.x + plot.width / 2.0 - estate.x, plot.y + plot.height / 2.0 - estate.y)
+      expect is_gravel(tab.color_at(css(".estate"), x, y))
+      expect not is_gravel(tab.color_at(css(".estate"), x, y - 60.0))
+    }
+  }
+}
+
+test "the map fits a phone at its very fullest, and a finger chooses a garden by its picture" {
+  set_time_limit(120s)
+  (width, height) = each((360, 640), (844, 390))
+  tab = player.open_touch_tab(width, height)
+  bests = List.filled_by(8, i => "[{i}, " + `{"tenths": 9999, "stones": 99, "has_flower": true}]`)
+  tab.store(:local, "basilisk-records", `{"furthest": 6, "bests": [` + bests.join(", ") + "]}")
+  tab.tap("Map")
+  tab.tap("The Lily Pond")
+  tab.tap("Pause")
+  tab.tap("Map")
+  expect not tab.overflows_horizontally(css("html, .plot dl div, .plot h2"))
+  for box in tab.bounding_boxes(css(".map nav button")) {
+    expect box.x >= 0.0 and box.x + box.width <= F64(width) and box.y + box.height <= F64(height)
+  }
+
+  for (number, heading) in [(8, "The Way to the Party"), (7, "A visit to The Looking-Glass Walk")] {
+    tab.finger_down(css(".plot:nth-child({number})"), 60, 60)
+    tab.finger_up()
+    expect tab.texts(css("h1")) == [heading]
+  }
+}

@@ -1,5 +1,5 @@
 // Steps and questions that the page tests share. Spots are given in a garden's units.
-import test_tabs { BrowserTab, TestColor, css, open_tab, role, wait }
+import test_tabs { BrowserTab, TestColor, css, open_blank_tab, open_tab, role, wait }
 import ./rules/routes { Route }
 
 pub const garden = css("#garden")
@@ -9,6 +9,15 @@ pub fn open_small_tab() -> BrowserTab {
   tab = open_tab("/")
   tab.resize(640, 480)
   tab.set_frame_rate(10)
+  tab
+}
+
+pub fn open_touch_tab(width: Int, height: Int) -> BrowserTab {
+  tab = open_blank_tab()
+  tab.add_touch_screen()
+  tab.resize(width, height)
+  tab.visit("/")
+  tab.set_frame_rate(20)
   tab
 }
 
@@ -98,7 +107,12 @@ pub fn follow(tab: BrowserTab, route: Route, patience: Int = 30) {
     match act {
       :go(stride) => {
         if held is some(key) { tab.key_up(key) }
-        held = match stride { :left => "left"; :still => none; :right => "right" }
+        held = match stride {
+          :left => "left"
+          :still => none
+          :right => "right"
+        }
+
         if held is some(key) { tab.key_down(key) }
       }
       :spring => tab.press("space")

@@ -1,15 +1,11 @@
-import test_tabs { BrowserTab, css, open_blank_tab, wait }
+import test_tabs { BrowserTab, css, wait }
 import ./player { garden, is_he_at, scale_of, stones }
 import ./rules/geometry { point }
 
 with test_tabs
 
 fn start_on_touch_screen(width: Int, height: Int) -> BrowserTab {
-  tab = open_blank_tab()
-  tab.add_touch_screen()
-  tab.resize(width, height)
-  tab.visit("/")
-  tab.set_frame_rate(20)
+  tab = player.open_touch_tab(width, height)
   tab.tap("Set off")
   wait(100ms)
   tab

@@ -79,7 +79,7 @@ pub fn draw_hills(brush: Brush, level: F64, color: Color, shift: F64) {
   brush.fill("M0 {garden_height}{outline}V{garden_height}Z", color)
 }
 
-const topiary: List<Text> = [
+pub const topiary: List<Text> = [
   "M-15 8C-24-40-8-100 0-128C8-100 24-40 15 8Z",
   "M-12 8C-19-30-6-76 0-96C6-76 19-30 12 8Z",
   "M-3 8V-34a27 27 0 1 1 6 0V8Z",
@@ -98,7 +98,7 @@ pub fn draw_parkland(brush: Brush, level: F64, color: Color, size: F64, edit dic
 }
 
 // The origin is its front doorstep.
-fn draw_house(brush: Brush, hour: Hour) {
+pub fn draw_house(brush: Brush, hour: Hour) {
   walls = mix(hour.horizon, hour.trees, 0.44)
   brush.glow(point(0, -50), 210, gold, hour.dark * 0.35)
   brush.fill(
