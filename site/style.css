@@ -135,7 +135,8 @@ dd.par { color: #5d5563; font-style: italic }
 .visit-card dl div { display: flex; flex-direction: column; align-items: center; gap: 2px }
 .visit-card dl div + div { border-left: 1px solid #d9b86c }
 .visit-card dd { margin: 0 }
-.visit-card .result { font-size: 1.25rem; font-weight: bold; white-space: nowrap }
+.visit-card dd:has(.rosette) { margin-top: auto }
+.visit-card .result { font-size: min(1.25rem, 4.8vw); font-weight: bold; white-space: nowrap }
 .visit-card fieldset { display: flex; flex-flow: row wrap; gap: 8px; margin: 0; padding: 0; border: 0 }
 .visit-card button { flex: 1; width: auto; min-height: 44px; white-space: nowrap }
 
@@ -147,6 +148,7 @@ dd.par { color: #5d5563; font-style: italic }
 .arrival p { margin: 0; font-size: 0.95rem; font-style: italic; line-height: 1.25 }
 
 .toasts { --toasts-inset: 1rem 1rem auto auto }
+.toast { background: var(--paper); color: var(--ink) }
 
 @media (prefers-reduced-motion: no-preference) {
   #picture { animation: develop 1.4s ease-out }
@@ -282,6 +284,8 @@ main:has(.map) { width: 100% }
   .hint { font-size: 0.85rem; line-height: 1.2 }
   .title-card { right: 2%; gap: 8px; width: 400px; padding: 20px 22px; font-size: 0.9rem }
   .title-card h1 { font-size: 1.4rem }
+  dialog .stack { gap: 8px }
+  .visit-card dd.par, .visit-card .badge { font-size: 0.76rem }
 }
 
 /* Where the map scrolls a long way, the way back stays under a thumb. */

@@ -1,6 +1,7 @@
 import test_tabs { BrowserTab, css, wait }
 import ./player { garden, is_he_at, scale_of, stones }
 import ./rules/geometry { point }
+import ./rules/routes
 
 with test_tabs
 
@@ -109,5 +110,30 @@ test "the status bar fits any upright phone, at its very longest" {
     tab.resize(width, 700)
     pause = tab.bounding_box("Pause")
     expect pause.x + pause.width <= F64(width) and not tab.overflows_horizontally(css("html"))
+  }
+}
+
+test "the whole of the pause menu is in view on a phone that's held either way" {
+  (width, height) = each((844, 390), (360, 640))
+  tab = start_on_touch_screen(width, height)
+  tab.tap("Pause")
+  (menu, last) = (tab.bounding_box(css("dialog")), tab.bounding_box("Map"))
+  expect last.y + last.height <= menu.y + menu.height
+}
+
+test "on a phone, a visit's card fits, and no tap at the arrow buttons ever dismisses it" {
+  set_time_limit(120s)
+  (width, height) = each((844, 390), (360, 640))
+  tab = player.open_touch_tab(width, height)
+  player.visit(tab, "The Lily Pond")
+  arrows = tab.bounding_boxes(css(".touch-pad button"))
+  player.cross(tab, routes.at_par[0])
+  wait(2s)
+  card = tab.bounding_box(css(".visit-card"))
+  expect not tab.overflows_horizontally(css("html, .visit-card, .visit-card dl div"))
+  for arrow in arrows {
+    tab.finger_down(css(".visit-card"), arrow.x + 32.0 - card.x, arrow.y + 32.0 - card.y)
+    tab.finger_up()
+    expect tab.is_visible("Try again")
   }
 }
