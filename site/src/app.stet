@@ -9,7 +9,6 @@ import ./news
 import ./rules/play
 import ./rules/presses { Presses }
 import ./rules/world { World }
-import ./saves
 import ./stage { Stage }
 import ./status { StatusBar }
 import ./touch_pad { TouchPad }
@@ -19,10 +18,6 @@ import ./visit_card { VisitCard }
 claim never uses World.step except [play.tick, game.idle]
 claim never uses Presses.tick except [play.tick]
 claim never uses Presses.count_stone except [play.tick]
-
-// Nor can one save a walk but by `game.react_to`, which doesn't during a visit.
-claim never uses saves.keep except [game.react_to]
-claim never uses saves.finish except [game.react_to]
 
 fn press_key(event: KeyEvent) {
   // Whatever letter a keyboard gives it, a key that moves him or his shades does nothing else.

@@ -118,21 +118,16 @@ pub fn idle() {
   @outings.idle(controls.pointer)
 }
 
-pub fn react_to(event: Event) {
-  // A visit saves no walk, picture or time to the party, and never ends at the party.
-  claim if old @outings.is_visiting() {
-    saves.keep never called and saves.finish never called and show_picture never called
-  }
-
+fn react_to(event: Event) {
   @flourishes.show(event, @journey)
   sound.play(event)
   if event is :crossed(crossing) { report(crossing, saves.enter(crossing)) }
   if event != :left_garden or @outings.is_visiting() { return }
   if @outings.walk.has_arrived {
-    saves.finish(@outings.walk.progress)
+    saves.finish(@outings)
     show_picture(@outings.walk.progress)
   } else {
-    saves.keep(@outings.walk.progress)
+    saves.keep(@outings)
   }
 }
 

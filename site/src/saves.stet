@@ -3,6 +3,7 @@ import json { Json }
 import storage
 import ./rules/gardens
 import ./rules/journey { Crossing }
+import ./rules/outings { Outings }
 import ./rules/progress { GardenNumber, Progress }
 import ./rules/records { Feat, Records }
 
@@ -58,17 +59,24 @@ task follow_walks {
   credit_walks()
 }
 
-pub fn keep(progress: Progress) {
+// Only this and `finish` save a walk, the picture or the best time, and neither can during a visit.
+pub fn keep(outings: Outings) {
+  proved require not outings.is_visiting()
+
+  progress = outings.walk.progress
+
   // This may replace a walk that the page hasn't yet heard of.
   credit_walks()
   @saved.change(it => it = Saved { ..it, unfinished: progress, keeps_records: true })
 }
 
-pub fn finish(progress: Progress) {
+pub fn finish(outings: Outings) {
+  proved require not outings.is_visiting()
+
+  progress = outings.walk.progress
   credit_walks()
-  ticks = progress.ticks
   @saved.change(it => {
-    best = min(ticks, it.best_ticks else ticks)
+    best = min(progress.ticks, it.best_ticks else progress.ticks)
     it = Saved { finished: progress, best_ticks: best, keeps_records: true }
   })
 }
