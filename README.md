@@ -1,6 +1,6 @@
 # The Basilisk's New Sunglasses
 
-A polite basilisk is late for a party, and his glance turns things to stone for a little while. Take him through eight gardens by turning leaves, butterflies, fountains and koi into stepping stones. Ponds, urns and looking glasses bounce his gaze around corners, or straight back at him. He arrives with a picture of every sculpture that he made, which you can save.
+A polite basilisk is late for a party, and his glance turns things to stone for a little while. Take him through eight gardens by turning leaves, butterflies, fountains and koi into stepping stones. Ponds, urns and looking glasses bounce his gaze around corners, or straight back at him. He arrives with a picture of every sculpture that he made, which you can save. A map lets him visit any garden that he has reached, to beat its records.
 
 It's a web page that draws on a 2D canvas, written in Stet. Stet's pages are experimental, and this one has been tried only in Chromium.
 
@@ -19,6 +19,7 @@ It's a web page that draws on a 2D canvas, written in Stet. Stet's pages are exp
 | aim his head | the pointer |
 | lower his shades | a click, S or ↓, which you can hold to sweep his gaze about |
 | pause, restart the garden, or turn off the sound | Esc, R and M |
+| choose a garden on the map, or go back | the arrows or Tab, then Enter, or Esc |
 
 A dotted line shows where he's looking. It's gold when it ends on something that can be stone, and red when that's him. On a touch screen, arrow buttons move him, a finger aims, and he glances at the spot where it's lifted. If a garden is too hard, the pause menu lets him go around it, a minute later.
 
@@ -31,6 +32,13 @@ A dotted line shows where he's looking. It's gold when it ends on something that
 **Crossings.** A crossing runs from entering or restarting a garden to its gate, on a walk or a visit. A tumble doesn't begin a new one, and going around isn't one. Its time runs on the clock that makes him late, from when he can first move. Times are rounded down to tenths of a second, and compared as shown. Its stones are all that he made, counting himself and repeats.
 
 **Records.** Each garden keeps its best time, its fewest stones, and whether he has ever left by its gate with its flower. Each may come from a different crossing, and a tie beats nothing. On a walk, a new record is announced briefly. A record at or under par earns a rosette, and so does the flower, which makes 24 in all.
+
+| Garden | 1 | 2 | 3 | 4 | 5 | 6 | 7 | 8 |
+|-|-|-|-|-|-|-|-|-|
+| Par in seconds | 5.5 | 6.0 | 8.5 | 5.5 | 7.0 | 7.5 | 6.0 | 8.0 |
+| Par in stones | 2 | 3 | 3 | 3 | 2 | 3 | 3 | 4 |
+
+A test meets both pars of each garden in the page, by the keys and the pointer, with a second or more to spare. Its routes are in site/src/rules/routes.tests. Each time par is too quick for the tests' other robot, which pauses after every glance and fetches the flower. Nobody has tried the pars by hand.
 
 Records and open gardens outlast reloads, new walks and play in other tabs. A save from before the map keeps all that it has, opens the gardens that it reached (all eight if he ever arrived), and earns its flowers' rosettes.
 
@@ -69,9 +77,18 @@ The proofs are about single ticks, unless they say otherwise, and they reach fro
 - Proved: both, as seen from where he is when he glances. The bound leaves out a pointer that's within one unit of his eye, or dozens of screens away.
 - Only tested: that it does help.
 
+**A visit never changes a walk, whether waiting or saved, nor the picture or the best time to the party.**
+- Proved: beginning, playing, restarting or ending a visit leaves the waiting walk exactly as it was, and going around does nothing during one. The two functions that save a walk, the picture and the best time are never called during a visit.
+- Only tested: the screens, so that a visit ends at its card and not at the party, that nothing offers a new walk during one, and that the map leads back to the walk, paused.
+
+**A time or stones record comes only from a real crossing of that garden. No record ever gets worse, and no garden shuts again.**
+- Proved: a tick reports a crossing just when he goes through a gate. It has that garden, the time since he could first move, rounded down, and every stone since he entered or restarted it. The compiler checks that no other file can make a crossing.
+- Proved: a crossing replaces just the records of its own garden that it beats, and opens the next garden. What's credited from a saved walk is only open gardens and flowers. Neither makes a record worse or shuts a garden.
+- Only tested: handing each crossing to the records, saving them, other tabs, what's read from an earlier save, the rosettes, and that a shut garden can't be chosen. A browser has no lock on its storage, so if two tabs save records within a few milliseconds, one's may be lost.
+
 It's also proved that he's given a thing to stand on just while it's stone, that he never gets through a gate while a gnome is awake, and that a key that moves him is never also taken as a command. Everything else is only tested: running and landing, flowers, the picture, saving and the rest of the controls. A robot in the tests crosses each garden and picks its flower, which shows that it can be done but not how hard it is. No test listens to the sounds. None of these rules is left to a check at run time.
 
-## Where the brief was silent
+## Where the brief and the tickets were silent
 
 - If he catches his reflection, he's one of the three stones, for the same six seconds. The game runs at three times its speed until he wakes, and it then takes a new press to lower his shades.
 - A stone blocks the gaze. Staring at it doesn't make it last longer, but one that he's still staring at when it wakes turns to stone again, as the newest, unless the press is spent.
@@ -89,13 +106,18 @@ It's also proved that he's given a thing to stand on just while it's stone, that
 - A, D, W and S go by their places on the keyboard, and R and M by their letters. If a keyboard puts R or M on one of those places, as Colemak does, that key only moves him or his shades.
 - Esc, R and M act once however long they're held, and R and M do nothing in the pause menu. After a pause or a restart, a key that's still held has to be pressed again.
 - The browser remembers the walk as it stood at the last gate, the best time, and whether the sound is off. It keeps the picture until he next arrives, and the title card offers it. There's one saved walk for all tabs, and any walk that passes a gate replaces it without asking.
-- "Play again" can't be pressed for two seconds, so that a last tap at the arrow buttons doesn't dismiss the picture.
+- "Play again" and "Map" can't be pressed for two seconds, so that a last tap at the arrow buttons doesn't dismiss the picture. Nor can the buttons on a visit's card, or Esc, which then leads to the map. Space never dismisses the card, unless Tab has been used to choose a button.
+- A garden's first crossing sets records, and is announced like any other. The news takes the hint's place for four seconds, or after the last garden is a notice at the party.
+- On a walk, he keeps a flower through a restart, so it counts when he then leaves by the gate. One that he takes around the garden goes to the party, but earns no rosette. In a save from before the map, every flower earns one.
+- A walk's first garden, and the one that a saved walk goes back to, begin with no daze, so that crossing is timed from its first moment.
+- The map of a paused visit leads back to that visit too. Choosing a garden or leaving the map ends it. Only the page holds a waiting walk, so a reload goes back to its last gate, as it always has.
+- The card shows a rosette for each par that this try met, and for its flower, whether or not that's a record.
 
 ## The code
 
-- site/src/rules has the game, with no vars or views. A tick goes from play.stet through journey.stet to world.stet. `stet prove --list-claims` lists the claims, and the levels are in gardens.stet.
+- site/src/rules has the game, with no vars or views. A tick goes from outings.stet, which has the walk and any visit, through play.stet and journey.stet to world.stet. `stet prove --list-claims` lists the claims, and the levels and their pars are in gardens.stet.
 - site/src/art draws it. There are no image or sound files.
 - site/src has the page's state, controls and views.
 - test/real_browser.py tries what a page test can't: another keyboard layout, two mouse buttons at once, and a canvas that the browser wipes.
 
-Of Stet's parts, it uses the look, icons, dialog, shortcuts and toasts. The keys that move him don't go through shortcuts, which reports presses but not releases. It leaves out tooltips, since the only icons without words are the usual ones for pause, sound and direction.
+Of Stet's parts, it uses the look, icons, dialog, shortcuts, list_keys and toasts. The keys that move him don't go through shortcuts, which reports presses but not releases. A record that's set in play isn't a toast, which would cover the garden or the Spring button. It leaves out tooltips, since the only icons without words are the usual ones for pause, sound and direction.
