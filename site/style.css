@@ -186,8 +186,8 @@ main:has(.map) { width: 100% }
 .map ol {
   display: grid;
   grid-template-columns: repeat(3, var(--plot-width));
-  grid-auto-rows: 1fr;
-  place-content: center space-evenly;
+  align-items: center;
+  justify-content: space-evenly;
   gap: 48px 0;
   padding: 12px 0 32px;
   list-style: none;
@@ -242,7 +242,7 @@ main:has(.map) { width: 100% }
 .shut canvas { filter: grayscale(0.85) contrast(0.6) brightness(1.15) }
 .plot.shut .numeral { border-color: #dcdad5; background: #66676e }
 
-.party { display: grid; place-items: end center }
+.party { display: grid; place-items: end center; aspect-ratio: 4 / 3 }
 .party span { color: var(--paper); font-size: 1.3rem; font-style: italic; font-weight: bold }
 
 /* Touch screens and small windows */
@@ -289,14 +289,14 @@ main:has(.map) { width: 100% }
 }
 
 /* Where the map scrolls a long way, the way back stays under a thumb. */
-@media (max-width: 759px), (max-height: 620px) {
+@media (max-width: 819px), (max-height: 620px) {
   .map nav { position: fixed; z-index: 2; inset: auto 8px 10px; justify-content: center; pointer-events: none }
   .map nav button { padding-inline: 10px; font-size: 0.9rem; pointer-events: auto }
   .map ol { padding-bottom: 84px }
   .map button { scroll-margin: 170px }
 }
 
-@media (max-width: 759px) {
+@media (max-width: 819px) {
   .map { --plot-width: min(100vw - 84px, 320px) }
   .map header { justify-content: center }
   .map h1 { margin: 0; font-size: 1.5rem }

@@ -113,7 +113,7 @@ test "the path runs under every garden to the party, however the window is resiz
   set_time_limit(120s)
   tab = open_tab("/")
   open_map(tab)
-  for (width, height) in [(1280, 800), (360, 640), (844, 390)] {
+  for (width, height) in [(1280, 800), (360, 640), (844, 390), (1024, 1366)] {
     tab.resize(width, height)
     wait(100ms)
     estate = tab.bounding_box(css(".estate"))
@@ -121,6 +121,7 @@ test "the path runs under every garden to the party, however the window is resiz
       (x, y) = (plot.x + plot.width / 2.0 - estate.x, plot.y + plot.height / 2.0 - estate.y)
       expect is_gravel(tab.color_at(css(".estate"), x, y))
       expect not is_gravel(tab.color_at(css(".estate"), x, y - 60.0))
+      expect plot.height < plot.width
     }
   }
 }
