@@ -105,6 +105,11 @@ pub fn stones_of_one_press(
       is_one_short_press(presses, began, walk.stones_made - made_before)
     }
 
+    // This frame finds it still short, however the tick goes.
+    prove if is_short {
+      is_one_short_press(presses.after(now), began, walk.stones_made - made_before)
+    }
+
     _ = tick(edit walk, edit presses, moves, now)
   }
 
