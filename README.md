@@ -10,6 +10,10 @@ It's a web page that draws on a 2D canvas, written in Stet. Stet's pages are exp
     stet prove
     stet release        # writes the site to site/dist
 
+## An open question
+
+**Should a stone that's made just after a gnome wait for him?** The brief says that the oldest wakes first, and a gnome now lasts ten seconds, so a six-second stone can't always wake on time. Today it waits, which keeps both rules and gives nothing less time than it had. But if that stone is the basilisk, catching his reflection costs him up to four seconds more. The alternative is to let it wake ahead of the gnome, which would need a change to the brief.
+
 ## Playing
 
 | To | Use |
@@ -22,6 +26,18 @@ It's a web page that draws on a 2D canvas, written in Stet. Stet's pages are exp
 | choose a garden on the map, or go back | the arrows or Tab, then Enter, or Esc |
 
 A dotted line shows where he's looking. It's gold when it ends on something that can be stone, and red when that's him. On a touch screen, arrow buttons move him, a finger aims, and he glances at the spot where it's lifted. If a garden is too hard, the pause menu lets him go around it, a minute later.
+
+## How long stone lasts
+
+A gnome stays stone for ten seconds of play, on walks and visits alike, and anything else for six. Looking at a stone adds nothing. Any stone, a gnome included, is cut short by a restart, by leaving the garden, or by a fourth stone when it's the oldest of three.
+
+The oldest still wakes first. So a stone whose six seconds would end before an older one's time, as they do within four seconds of catching a gnome, lasts until just after that one is due. A stone's time is settled when it's made, and stays the same if the gnome is then cut short.
+
+Each stone's ring, and its slot in the status bar, start full and run down evenly until it wakes. For its last 1.32 seconds the ring is red, and a thing trembles.
+
+These must always hold:
+- A gnome's time as stone runs out after ten seconds of play, and no sooner.
+- The basilisk never gets through a gate while a gnome is awake.
 
 ## The map, visits and records
 
@@ -90,7 +106,7 @@ It's also proved that he's given a thing to stand on just while it's stone, that
 
 ## Where the brief and the tickets were silent
 
-- If he catches his reflection, he's one of the three stones, for the same six seconds. The game runs at three times its speed until he wakes, and it then takes a new press to lower his shades.
+- If he catches his reflection, he's one of the three stones, for the same six seconds, or longer if he has to wait for a gnome. The game runs at three times its speed until he wakes, and it then takes a new press to lower his shades.
 - A stone blocks the gaze. Staring at it doesn't make it last longer, but one that he's still staring at when it wakes turns to stone again, as the newest, unless the press is spent.
 - A press keeps his shades down for at least 0.12 seconds of play, spent or not. If a spent gaze falls on something that's awake, the blaze goes to the newest stone instead. It's drawn from wherever his eye now is, so if he's moving, its first stretch may not be a true line of sight, and may cross a wall.
 - The quarter of a second is real time, even while the game runs fast. Presses that overlap may each make a stone, and a stone counts against the newest one that isn't spent.
