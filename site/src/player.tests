@@ -156,3 +156,20 @@ pub fn is_he_at(tab: BrowserTab, x: F64, y: F64) -> Bool {
     color.r > 180 and color.g < 90
   })
 }
+
+// The color of the ring around this spot, at each of these shares of the way around from its top.
+pub fn ring_at(tab: BrowserTab, x: F64, y: F64, shares: [F64]) -> List<Text> {
+  shares.map(share => {
+    angle = (share * 360.0).to_radians()
+    color = color_at(tab, x + 11.0 * angle.sin(), y - 11.0 * angle.cos())
+    if color.r < 200 { "empty" } else if color.g < 140 { "red" } else { "gold" }
+  })
+}
+
+// Whether what's drawn across this spot changes in the next tenth of a second.
+pub fn moves_at(tab: BrowserTab, x: F64, y: F64) -> Bool {
+  row = List.filled_by(20, i => x - 30.0 + 3.0 * F64(i))
+  before = row.map(along => color_at(tab, along, y))
+  wait(100ms)
+  row.map(along => color_at(tab, along, y)) != before
+}

@@ -19,6 +19,9 @@ import ./mirrors
 import ./scenery
 import ./trimmings
 
+// A stone gives 1.32 seconds' warning that it's about to wake, however long it has lasted.
+const warning_ticks = 264
+
 // What never moves has thousands of shapes, so it's painted once for each garden.
 pub type Layers { hour: Hour, behind: HTMLCanvasElement, in_front: HTMLCanvasElement }
 
@@ -82,10 +85,11 @@ pub fn draw_basilisk(brush: Brush, world: World, effects: Effects, seconds: F64)
 
 // A stone trembles when it's about to wake.
 fn draw_thing(brush: Brush, world: World, id: Int) {
-  (pose, share_left) = (world.pose(id), world.stones.share_left(:thing(id)))
-  tremble = max(0.22 - (share_left else 1.0), 0.0) * 12.0 * (F64(world.stones.now) * 0.4).sin()
+  (pose, ticks_left) = (world.pose(id), world.stones.ticks_left(:thing(id)))
+  ticks_warned = max(warning_ticks - (ticks_left else warning_ticks), 0)
+  tremble = F64(ticks_warned) * 0.01 * (F64(world.stones.now) * 0.4).sin()
   brush.at(pose.bounds.center() + point(tremble, 0), () => {
-    figures.draw(brush.in_stone(share_left is not none), pose)
+    figures.draw(brush.in_stone(ticks_left is not none), pose)
   })
 }
 
@@ -94,11 +98,12 @@ fn draw_timers(brush: Brush, world: World) {
   for place, stone in world.stones.queue {
     bounds = world.bounds_of(stone.subject)
     share = world.stones.share_left(stone.subject) else continue
+    is_waking = stone.wakes_at - world.stones.now <= warning_ticks
     brush.at(point(bounds.right + 14.0, bounds.top - 6.0), () => {
       brush.disc(point(0, 0), 14, ink)
       end = heading((share * 0.999 - 0.25) * tau) * 11.0
       arc = "M0-11A11 11 0 {if share > 0.5 { 1 } else { 0 }} 1 {end.x} {end.y}"
-      brush.line(arc, if share > 0.22 { gold } else { 0xff6b6b }, 3)
+      brush.line(arc, if is_waking { 0xff6b6b } else { gold }, 3)
       brush.write("{place + 1}", point(0, 4.5), "bold 13px", white)
     })
   }

@@ -33,6 +33,12 @@ pub spec fn Stones.is_fresh(self, subject: Subject) -> Bool {
   @queue.last() is some(newest) and newest.subject == subject and newest.wakes_at == @now + 1200
 }
 
+// How many more ticks the subject will be stone for, or none if it's awake.
+pub fn Stones.ticks_left(self, subject: Subject) -> Int? {
+  found = try @queue.first_where(stone => stone.subject == subject)
+  found.wakes_at - @now
+}
+
 // How much of its time as stone the subject has left, from 1 down to 0, or none if it's awake.
 pub fn Stones.share_left(self, subject: Subject) -> F64? {
   found = try @queue.first_where(stone => stone.subject == subject)

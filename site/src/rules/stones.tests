@@ -16,12 +16,12 @@ test "each stone wakes six seconds after it was made" {
   stones.petrify(:thing(0))
   pass(edit stones, 300)
   stones.petrify(:thing(1))
-  expect stones.share_left(:thing(0)) == 0.75
+  expect stones.share_left(:thing(0)) == 0.75 and stones.ticks_left(:thing(0)) == 900
   pass(edit stones, 899)
   expect subjects(stones) == [:thing(0), :thing(1)]
   pass(edit stones, 1)
   expect subjects(stones) == [:thing(1)]
-  expect stones.share_left(:thing(0)) is none
+  expect stones.share_left(:thing(0)) is none and stones.ticks_left(:thing(0)) is none
 }
 
 test "staring at a stone doesn't make it last longer or move it down the queue" {
