@@ -12,7 +12,7 @@ import ./rules/world { World }
 import ./saves
 import ./sound
 
-// He's stone for as long as anything else is, but nobody wants to watch that for six seconds.
+// He's stone for six seconds or more, like anything else, but nobody wants to watch that.
 const statue_speedup = 3.0
 
 pub type Phase =

@@ -3,7 +3,7 @@ import ./basilisk { Basilisk }
 import ./gaze { Gaze, Obstacle, Role }
 import ./geometry { Point, Rect, Shape, point, rect }
 import ./score { Score }
-import ./stones { Stones }
+import ./stones { Stones, Subject, gnome_ticks, stone_ticks }
 import ./terrain { Terrain, garden_height, garden_width }
 import ./things { Thing }
 
@@ -127,6 +127,11 @@ pub fn Garden.terrain(self, ages: [Int], stones: Stones) -> Terrain {
   }
 
   Terrain { walls: @walls.map(wall => wall.bounds), ledges }
+}
+
+// A gnome takes careful aim, so he stays stone for longer than anything else.
+pub fn Garden.ticks_as_stone(self, subject: Subject) -> Int {
+  if subject is :thing(id) and @things[id].kind == :gnome { gnome_ticks } else { stone_ticks }
 }
 
 // A gnome holds the gate shut against latecomers for as long as he's awake.

@@ -33,3 +33,16 @@ test "staring at a stone doesn't make it last longer or move it down the queue" 
   expect subjects(stones) == [:thing(0), :thing(1)]
   expect stones.share_left(:thing(0)) == 0.5
 }
+
+test "a gnome's share, and that of a stone that waits for him, run down evenly from full" {
+  var stones = Stones()
+  stones.petrify(:thing(0), ticks: gnome_ticks)
+  expect stones.share_left(:thing(0)) == 1.0
+  pass(edit stones, 401)
+  stones.petrify(:thing(1))
+  expect stones.share_left(:thing(1)) == 1.0
+  pass(edit stones, 599)
+  expect stones.share_left(:thing(0)) == 0.5
+  pass(edit stones, 201)
+  expect stones.share_left(:thing(1)) == 0.5
+}

@@ -155,7 +155,7 @@ pub fn World.step(edit self, wish: Wish) {
     if @gaze().target is some(subject) { @stones.has(subject) }
   }
 
-  // A tick makes one stone at most, which is the newest and has all six seconds ahead of it. That
+  // A tick makes one stone at most, which is the newest and has all of its time ahead of it. That
   // goes too for one that wakes as he looks at it.
   claim every stone in @stones.queue {
     (old @stones).queue.has(stone) or @stones.is_fresh(stone.subject)
@@ -215,7 +215,7 @@ pub fn World.step(edit self, wish: Wish) {
     glance = @gaze()
     subject = glance.target else return
     if @stones.has(subject) { return }
-    @stones.petrify(subject)
+    @stones.petrify(subject, ticks: @garden.ticks_as_stone(subject))
     @last_strike = glance
   }
 }

@@ -1,6 +1,6 @@
 import ./garden { Wall }
 import ./geometry { point, rect }
-import ./things { Thing }
+import ./things { Kind, Thing }
 import ./score
 
 // He starts on a lawn with an urn behind him. Ahead of him are a pond and then some brambles.
@@ -21,6 +21,10 @@ fn world_with(things: [Thing]) -> World {
 
 fn leaf_at(x: F64) -> Thing {
   Thing { kind: :leaf, motion: :drift(point(x, 0), point(x, 700), 0), period: 7, phase: 0.5 }
+}
+
+fn hanging(kind: Kind, x: F64) -> Thing {
+  Thing { kind, motion: :pace(point(x, 200), point(x, 200)), period: 1 }
 }
 
 fn run(edit world: World, ticks: Int, wish: Wish = Wish {}) {
@@ -101,18 +105,16 @@ test "a spent blaze keeps to the newest stone, though another press has looked a
 }
 
 test "the gate is open only while every gnome is stone" {
-  gnomes = [600.0, 200.0].map(x => {
-    Thing { kind: :gnome, motion: :pace(point(x, 200), point(x, 200)), period: 1 }
-  })
-
-  var world = world_with(gnomes)
+  var world = world_with([hanging(:gnome, 600), hanging(:gnome, 200)])
   run(edit world, 40, wish: Wish { stride: :right })
   glance_at(edit world, 0)
   expect not world.is_through_gate()
   glance_at(edit world, 1)
   expect world.is_through_gate()
-  run(edit world, 1199)
-  expect not world.is_gate_open()
+  run(edit world, 1998)
+  expect world.is_through_gate()
+  run(edit world, 1)
+  expect not world.is_gate_open() and not world.is_through_gate()
 }
 
 test "brambles prickle him, and hide what has fallen into them" {
@@ -141,4 +143,46 @@ test "with three stones, only a glance at a fourth thing wakes the oldest" {
   expect world.stones.queue == three
   glance_at(edit world, 3)
   expect world.stones.queue.map(stone => stone.subject) == [:thing(1), :thing(2), :thing(3)]
+}
+
+// He glances at one of these on each of the given ticks, and this returns the ticks on which stones
+// wake. Things 0 and 1 are gnomes, 2 to 4 are bees, and 5 stands for his reflection.
+fn wakings(glances: [(Int, Int)]) -> List<(Int, Int)> {
+  kinds: List<Kind> = [:gnome, :gnome, :bee, :bee, :bee]
+  var world = world_with(List.filled_by(5, id => hanging(kinds[id], 200.0 + 150.0 * F64(id))))
+  var woken = List<(Int, Int)>()
+  for now in 0..5000 {
+    before = world.stones.queue
+    match glances.first_where(glance => glance.0 == now)?.1 {
+      none => run(edit world, 1)
+      some(5) => world.step(Wish { aim: point(100, 450), lowers_shades: true })
+      some(id) => glance_at(edit world, id)
+    }
+
+    for stone in before {
+      id = if stone.subject is :thing(thing) { thing } else { 5 }
+      if not world.stones.has(stone.subject) { woken.push((now, id)) }
+    }
+  }
+
+  woken
+}
+
+test wakings {
+  // A gnome has ten seconds, whatever came before him, and a second look adds nothing.
+  [(0, 0)]                                  => [(2000, 0)]
+  [(0, 0), (1400, 0)]                       => [(2000, 0)]
+  [(0, 2), (100, 0)]                        => [(1200, 2), (2100, 0)]
+  [(0, 0), (1, 2), (2, 1)]                  => [(2000, 0), (2001, 2), (2002, 1)]
+  // The oldest wakes first, so what's caught within four seconds of him waits, and nothing else
+  // does.
+  [(0, 0), (200, 2), (400, 3)]              => [(2000, 0), (2001, 2), (2002, 3)]
+  [(0, 0), (200, 5)]                        => [(2000, 0), (2001, 5)]
+  [(0, 0), (800, 2)]                        => [(2000, 0), (2001, 2)]
+  [(0, 0), (801, 2)]                        => [(2000, 0), (2001, 2)]
+  [(0, 0), (802, 2)]                        => [(2000, 0), (2002, 2)]
+  [(0, 0), (1000, 5)]                       => [(2000, 0), (2200, 5)]
+  // A fourth stone cuts him short, and the others keep the time that their rings have shown.
+  [(0, 0), (200, 2), (400, 3), (1500, 4)]   => [(1500, 0), (2001, 2), (2002, 3), (2700, 4)]
+  [(0, 0), (1000, 2), (1100, 3), (1500, 4)] => [(1500, 0), (2200, 2), (2300, 3), (2700, 4)]
 }
