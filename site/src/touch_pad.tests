@@ -56,6 +56,16 @@ test "the garden and its hint fit a phone that's held either way" {
   expect not tab.overflows_horizontally(css("html")) and hint.y + hint.height <= F64(height)
 }
 
+test "the grotto's hint tells of the gnome's ten seconds, and fits a phone too" {
+  set_time_limit(120s)
+  (width, height) = each((390, 800), (844, 390), (360, 640))
+  tab = start_on_touch_screen(width, height)
+  player.go_around(tab, gardens: 3)
+  expect tab.has_text(css(".hint"), "to make him stone for ten seconds.")
+  hint = tab.bounding_box(css(".hint"))
+  expect not tab.overflows_horizontally(css("html")) and hint.y + hint.height <= F64(height)
+}
+
 test "on a tablet, a last tap where Spring was doesn't dismiss the picture" {
   set_time_limit(120s)
   tab = start_on_touch_screen(1180, 820)

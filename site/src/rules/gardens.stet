@@ -75,7 +75,7 @@ const fountain_court = Garden {
 
 const grotto = Garden {
   name: "The Gnome's Grotto",
-  hint: "A gnome holds the gate shut. Cross over, then bounce a glance off the pond to reach him.",
+  hint: "A gnome holds the gate shut. Cross over, then bounce a glance off the pond to make him stone for ten seconds.",
   par: Score { tenths: 55, stones: 3 },
   start: point(170, 430),
   gate: point(1190, 430),
