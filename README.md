@@ -31,7 +31,7 @@ A dotted line shows where he's looking. It's gold when it ends on something that
 
 A gnome stays stone for ten seconds of play, on walks and visits alike, and anything else for six. Looking at a stone adds nothing. Any stone, a gnome included, is cut short by a restart, by leaving the garden, or by a fourth stone when it's the oldest of three.
 
-The oldest still wakes first. So a stone whose six seconds would end before an older one's time, as they do within four seconds of catching a gnome, lasts until just after that one is due. A stone's time is settled when it's made, and stays the same if the gnome is then cut short.
+The oldest still wakes first. So if a stone's six seconds would end before an older stone is due, it lasts until just after that one. That happens to whatever is caught within four seconds of a gnome. A stone's time is settled when it's made, and stays the same if the gnome is then cut short.
 
 Each stone's ring, and its slot in the status bar, start full and run down evenly until it wakes. For its last 1.32 seconds the ring is red, and a thing trembles.
 
@@ -72,8 +72,11 @@ The proofs are about single ticks, unless they say otherwise, and they reach fro
 - Only tested: how far off a shape is, the angle of a reflection, and the shapes of the mirrors, the things and him. The tests use generated shapes, and walk along the gaze from generated spots in all eight gardens. They don't compare those shapes with the drawings.
 
 **No more than three things are stone at once, and the oldest wakes first.**
-- Proved: all of that. A tick makes one stone at most, and it lasts 1,200 ticks. It wakes sooner only if it's the oldest of three, and a fourth thing has become stone on that tick. Restarting or leaving a garden begins again with no stones.
-- Only tested: that 1,200 ticks take six seconds on the page.
+- Proved: all of that. A tick makes one stone at most, and its time never changes after that. It wakes sooner only if it's the oldest of three, and a fourth thing has become stone on that tick. Restarting or leaving a garden begins again with no stones.
+
+**A gnome's time as stone runs out after ten seconds of play, and no sooner.**
+- Proved: a gnome is given exactly 2,000 ticks. Anything else, the basilisk included, is given 1,200, or until the tick after the stone before it is due, if that's later. That's never more than 2,000, and always 1,200 in a garden that has no gnome.
+- Only tested: that 200 ticks take a second on the page, and none pass while it's paused, and the rings, the slots and the trembling.
 
 **Everything resumes with the motion it had before.** A thing's place and speed depend only on how long it has been awake.
 - Proved: a tick leaves that count alone for a stone, and adds one for anything else. While he stays stone, a tick changes nothing about him, including his speed, and neither sends him back to the start nor lets him through the gate.

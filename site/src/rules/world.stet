@@ -20,6 +20,18 @@ pub type World {
   claim if @stones.queue.last() is some(newest) { @last_strike?.target == newest.subject }
   // A statue makes no stones, so he's the newest for as long as he's one.
   claim every place in 0..@stones.queue.size - 1 { @stones.queue[place].subject != :basilisk }
+  // A gnome's time as stone runs out after ten seconds, and no sooner.
+  claim every stone in @stones.queue {
+    if is_gnome(@garden, stone.subject) { stone.wakes_at == stone.made_at + 2000 }
+  }
+  // A garden that has no gnome keeps nothing as stone for more than six.
+  claim if not @garden.things.any(thing => thing.kind == :gnome) {
+    every stone in @stones.queue { stone.wakes_at == stone.made_at + 1200 }
+  }
+
+spec fn is_gnome(garden: Garden, subject: Subject) -> Bool {
+  subject is :thing(id) and garden.things.get(id)?.kind == things.Kind.gnome
+}
 
 pub fn World.new(garden: Garden) -> World {
   claim identical(result.garden, garden) and result.stones.queue.is_empty()
@@ -167,6 +179,14 @@ pub fn World.step(edit self, wish: Wish) {
         and not wish.is_spent
         and not (old @stones).has(:basilisk)
         and @gaze().target == subject
+    }
+  }
+
+  // Unless it's a gnome, it has six seconds, or until the tick after the one before it is due.
+  claim every place, stone in @stones.queue {
+    if stone.made_at == @stones.now and not is_gnome(@garden, stone.subject) {
+      turn = if place == 0 { @stones.now } else { @stones.queue[place - 1].wakes_at + 1 }
+      stone.wakes_at == max(@stones.now + 1200, turn)
     }
   }
 
