@@ -31,7 +31,7 @@ A dotted line shows where he's looking. It's gold when it ends on something that
 
 A gnome stays stone for ten seconds of play, on walks and visits alike, and anything else for six. Looking at a stone adds nothing. Any stone, a gnome included, is cut short by a restart, by leaving the garden, or by a fourth stone when it's the oldest of three.
 
-The oldest still wakes first. So if a stone's six seconds would end before an older stone is due, it lasts until just after that one. That happens to whatever is caught within four seconds of a gnome. A stone's time is settled when it's made, and stays the same if the gnome is then cut short.
+The oldest still wakes first. So if a stone's six seconds would end before an older stone is due, it lasts until just after that one. That happens to whatever is caught in the four seconds after a gnome. A stone's time is settled when it's made, and stays the same if the gnome is then cut short.
 
 Each stone's ring, and its slot in the status bar, start full and run down evenly until it wakes. For its last 1.32 seconds the ring is red, and a thing trembles.
 
@@ -75,7 +75,7 @@ The proofs are about single ticks, unless they say otherwise, and they reach fro
 - Proved: all of that. A tick makes one stone at most, and its time never changes after that. It wakes sooner only if it's the oldest of three, and a fourth thing has become stone on that tick. Restarting or leaving a garden begins again with no stones.
 
 **A gnome's time as stone runs out after ten seconds of play, and no sooner.**
-- Proved: a gnome is given exactly 2,000 ticks. Anything else, the basilisk included, is given 1,200, or until the tick after the stone before it is due, if that's later. That's never more than 2,000, and always 1,200 in a garden that has no gnome.
+- Proved: a gnome is given exactly 2,000 ticks, and keeps them unless he's cut short as above. Anything else, the basilisk included, is given 1,200, or until the tick after the stone before it is due, if that's later. That's never more than 2,000, and always 1,200 in a garden that has no gnome.
 - Only tested: that 200 ticks take a second on the page, and none pass while it's paused, and the rings, the slots and the trembling.
 
 **Everything resumes with the motion it had before.** A thing's place and speed depend only on how long it has been awake.
