@@ -64,48 +64,59 @@ These must always hold:
 
 ## The rules, and what's proved
 
-The proofs are about single ticks, unless they say otherwise, and they reach from the presses down to the stones. The compiler checks that the page plays a tick only through `play.tick`, apart from the garden behind the title card, where it's proved that his shades stay up. A claim says nothing of a call that panics or never ends, and it isn't proved that none does. The proofs about the page's own code rest on Stet's experimental model of pages.
+The game moves in *ticks*, 200 to a second of play, and the proofs are about what any one tick does, unless they say otherwise. The compiler checks that the page has no other way to play a tick, except behind the title card, where it's proved that his shades stay up.
+
+All the rules share these gaps:
+- Passing on the player's input is only tested. That's the keys, the pointer and the buttons, such as Restart, and the times of presses and releases.
+- Keeping time is only tested: that 200 ticks take a real second, or a third of one while he's stone, and that none pass during a pause.
+- Whatever is drawn is only tested, such as the beam, the rings, the slots and the trembling.
+- It isn't proved that the game never panics or hangs, and the proofs say nothing of a tick that does. Those about the page's own code rest on Stet's experimental model of pages.
 
 **The gaze follows visible reflections, and affects only the first thing it meets that isn't a mirror.**
-- Proved: the gaze can meet every wall, hedge, bank, bramble and mirror of the garden, every thing that's on the screen, and his body and tail, and nothing else. Each stretch stops at the nearest of those, leaving aside what it set out from. It turns only at a mirror, and its target is whatever its last stretch ends on.
-- Proved: nothing else turns to stone, and nothing does unless the player lowers his shades. The target then always does, unless he's stone or dazed, or the press is spent (see below).
-- Only tested: how far off a shape is, the angle of a reflection, and the shapes of the mirrors, the things and him. The tests use generated shapes, and walk along the gaze from generated spots in all eight gardens. They don't compare those shapes with the drawings.
+- Proved: the gaze can meet the garden's walls, hedges, banks, brambles and mirrors, any thing that's on the screen, and his body and tail, and nothing else. Each straight stretch stops at the nearest of those, other than the one that it set out from. It turns only at a mirror.
+- Proved: only what the gaze ends on turns to stone, and only when the player lowers his shades. It then always does, unless he's stone, or dazed by a tumble or a fresh start, or the press is spent (see below).
+- Only tested: the geometry. That's where the gaze sets out from and which way, how far off a shape is, the angle of a reflection, and the shapes themselves. No test compares those shapes with the drawings.
 
 **No more than three things are stone at once, and the oldest wakes first.**
-- Proved: all of that. A tick makes one stone at most, and its time never changes after that. It wakes sooner only if it's the oldest of three, and a fourth thing has become stone on that tick. Restarting or leaving a garden begins again with no stones.
+- Proved: all of that. A tick makes one stone at most, and the time that it's given never changes. It wakes early only if it's the oldest of three and a fourth is made. A new or restarted garden has no stones.
 
 **A gnome's time as stone runs out after ten seconds of play, and no sooner.**
-- Proved: a gnome is given exactly 2,000 ticks, and keeps them unless he's cut short as above. Anything else, the basilisk included, is given 1,200, or until the tick after the stone before it is due, if that's later. That's never more than 2,000, and always 1,200 in a garden that has no gnome.
-- Only tested: that 200 ticks take a second on the page, and none pass while it's paused, and the rings, the slots and the trembling.
+- Proved: a gnome gets exactly ten seconds, unless he's cut short as above.
+- Proved: anything else, the basilisk included, gets six seconds, or until just after the stone before it is due, if that's later. That's never more than ten, and always six in a garden with no gnome.
+
+**The basilisk never gets through a gate while a gnome is awake.**
+- Proved: all of that.
+- Only tested: that an open gate does let him through.
 
 **Everything resumes with the motion it had before.** A thing's place and speed depend only on how long it has been awake.
-- Proved: a tick leaves that count alone for a stone, and adds one for anything else. While he stays stone, a tick changes nothing about him, including his speed, and neither sends him back to the start nor lets him through the gate.
+- Proved: that time stands still while it's stone, and runs on while it's awake. While the basilisk is stone, he keeps his place and his speed, and can't tumble or leave by the gate.
 - Only tested: the paths themselves, and how he moves once he's awake.
 
-**A press shorter than a quarter of a second makes one stone at most.** Once a click, S or ↓ has made a stone, it's spent. It makes no other, himself included, unless it's still held a quarter of a second after it began, and from then on it sweeps. A lifted finger makes one stone at most. Each new press counts afresh, however soon it comes.
-- Proved: every stone needs a press that isn't spent, and is counted against it, except that catching himself ends all the presses. No press has a second stone counted against it until it has been timed at a quarter of a second. It's timed from when it began, and only at a frame that finds it still held.
-- Proved, over any number of ticks from any point in a walk: a lone press makes one stone at most, if no frame finds it held for a quarter of a second.
-- Proved: a new press is never spent, and one that a frame finds held for a quarter of a second does sweep, unless he's stone or dazed.
-- Only tested: the handlers that report presses and releases, and the times that they and the frames are given. A press counts as held until the browser reports its release.
+**A press shorter than a quarter of a second makes one stone at most.** Once a click, S or ↓ has made a stone, it's *spent*, and makes no other, himself included. But if it's still held a quarter of a second after it began, it *sweeps*, and turns whatever he sees to stone. A lifted finger makes one stone at most. Each new press counts afresh, however soon it comes.
+- Proved, over any number of ticks: one short press, with no other beside it, makes one stone at most. It's short if no frame finds it still held after a quarter of a second, and it's held until the browser reports its release.
+- Proved: when presses overlap, each stone is counted against one that isn't spent, and no short one is counted twice. Catching himself ends them all.
+- Proved: a new press is never spent, and a long one does sweep, unless he's stone or dazed.
 
-**A blazing beam is never drawn ending on a thing that's awake.** When he catches his reflection, the beam that lingers is the glance that caught him: red, from his eye by each mirror and back, and unchanged until it fades. Things that pass through it are left alone.
-- Proved: the gaze that's handed over to be painted blazing never ends on anything awake, him included. While he's stone, it's always the glance that caught him. Otherwise there's one just while his shades are down. It's his gaze, or if that ends on something awake, the glance that made the newest stone, and it's missing then only if nothing is stone. With no blaze, the dotted line is his gaze.
-- Only tested: the painting itself, with its path, its color and its fading.
+**A blazing beam is never drawn ending on a thing that's awake.** The beam blazes while his shades are down. When he catches his reflection, the glance that caught him lingers: red, from his eye by each mirror and back, and unchanged until it fades. Things that pass through it are left alone.
+- Proved: the beam that's chosen to blaze never ends on anything awake, him included. While he's stone, it's the glance that caught him.
+- Proved: otherwise it's his gaze. If that ends on something awake, it's the glance that made the newest stone, or there's no blaze if nothing is stone. With no blaze, the dotted line is his gaze.
 
 **The help with aiming turns his head by at most 1.4°, and only from nothing to a thing.** So it never saves him from his reflection, or shows it to him.
-- Proved: both, as seen from where he is when he glances. The bound leaves out a pointer that's within one unit of his eye, or dozens of screens away.
+- Proved: both. The 1.4° leaves out a pointer that's within one unit of his eye, or dozens of screens away.
 - Only tested: that it does help.
 
 **A visit never changes a walk, whether waiting or saved, nor the picture or the best time to the party.**
-- Proved: beginning, playing, restarting or ending a visit leaves the waiting walk exactly as it was, and going around does nothing during one. The two functions that save a walk, the picture and the best time are never called during a visit.
-- Only tested: the screens, so that a visit ends at its card and not at the party, that nothing offers a new walk during one, and that the map leads back to the walk, paused.
+- Proved: beginning, playing, restarting or ending a visit leaves the waiting walk exactly as it was, and going around does nothing during one. The two functions that save the walk, the picture and the best time are never called during a visit.
+- Only tested: that nothing else, such as saving a record, writes over those three.
+- Only tested: the screens. A visit ends at its card and not at the party, nothing offers a new walk during one, and the map leads back to the walk, paused.
 
 **A time or stones record comes only from a real crossing of that garden. No record ever gets worse, and no garden shuts again.**
-- Proved: a tick reports a crossing just when he goes through a gate. It has that garden, the time since he could first move, rounded down, and every stone since he entered or restarted it. The compiler checks that no other file can make a crossing.
-- Proved: a crossing replaces just the records of its own garden that it beats, and opens the next garden. What's credited from a saved walk is only open gardens and flowers. Neither makes a record worse or shuts a garden.
-- Only tested: handing each crossing to the records, saving them, other tabs, what's read from an earlier save, the rosettes, and that a shut garden can't be chosen. A browser has no lock on its storage, so if two tabs save records within a few milliseconds, one's may be lost.
+- Proved: a crossing is reported just when the game finds him through the gate. It has that garden, his time since he could first move, rounded down, and every stone since he entered or restarted it. The compiler checks that no other file can make one up.
+- Proved: a crossing replaces just the records that it beats, in its own garden, and opens the next garden. A saved walk can only open gardens and earn flowers. Neither makes a record worse or shuts a garden.
+- Only tested: finding that he's at the gate, and so that a crossing is a real one.
+- Only tested: handing each crossing to the records, saving them, other tabs, reading an earlier save, the rosettes, and that a shut garden can't be chosen. If two tabs save records within a few milliseconds, one's may be lost.
 
-It's also proved that he's given a thing to stand on just while it's stone, that he never gets through a gate while a gnome is awake, and that a key that moves him is never also taken as a command. Everything else is only tested: running and landing, flowers, the picture, saving and the rest of the controls. A robot in the tests crosses each garden and picks its flower, which shows that it can be done but not how hard it is. No test listens to the sounds. None of these rules is left to a check at run time.
+It's also proved that he's given a thing to stand on just while it's stone, and that a key that moves him is never also taken as a command. Everything else is only tested: running and landing, flowers, the picture and saving. A robot in the tests crosses each garden and picks its flower, which shows that it can be done but not how hard it is. No test listens to the sounds. None of these rules is left to a check at run time.
 
 ## Where the brief and the tickets were silent
 
