@@ -1,5 +1,37 @@
 # Reviews
 
+## 2027-01-08, a second look, of 6aee63f
+
+I looked where the review below didn't. I found one small bug, in the pause menu, and none in the rules, the records or the saves. The program hasn't changed since that review, so its findings still stand.
+
+### The bug
+
+**Letting go of Space ends a pause that was begun while it was held.**
+- Input: set off, and hold Space to spring. Click the Pause button, keep Space down until the keyboard repeats it (about half a second), and let go.
+- Right: the game stays paused, since the player has pressed nothing in the menu. README.md says that after a pause, a key that's still held has to be pressed again.
+- Seen: the menu closed as Space came up, and play went on. Three seconds later he was 0:03 late. It didn't happen when I paused by Esc, after which Space wasn't repeated.
+
+### For the owner to decide
+
+I saw each of these. They may be deliberate, but could hurt a player.
+- **A browser that's killed loses its latest records and gates.** I crossed two gardens, six seconds apart, and killed Chromium 20 s later. The second garden's records were gone, garden 3 was shut again, and the title card offered "Back to garden 2". Closing it normally lost nothing. `stet doc PAGES.saving` warns of up to a minute of this, but README.md doesn't.
+- **Pause can't be tapped while a thumb is on an arrow button.** On a touch screen of 390 by 664, a second finger's tap on Pause did nothing until the thumb was lifted.
+- **A stone at the very top of the garden shows no ring.** Restart the Lily Pond, and click (549, 5) at 3.9 s. The leaf is stone, and only its slot shows its time.
+- **Two tabs that reach their gates at the same instant lose one's records,** as README.md warns. That happened every time, and never when they were a tenth of a second apart. I found no way for one player to cause it, since a tab pauses when it's left.
+
+### What I tried
+
+The built site, in Chromium:
+- Two whole walks by touch alone, on an upright phone and a sideways one, in dark mode. Then the PNG that "Save the picture" downloads, which agreed with the walk.
+- A real save from the game as it was before the map (3249a41), and a tab of that game which walked on to the party while the new one set a record. Nothing was lost.
+- A second tab that was idle, busy, frozen, suspended or in the back-forward cache while the first set records. It never wrote over one.
+- The walls, hedges, brambles and urns of all eight gardens, outlined over their drawings. They match.
+- The clock at 10 to 250 frames a second, where it keeps time. At 5, the whole game runs at half speed.
+- Double clicks on the menus, a stylus, Caps Lock, the map's keys after a click on a shut garden, a change of tab, and the browser closing a visit's card.
+- That a spring starts a sound, and doesn't once M is pressed. And 120 rounds of the map and a visit, which left no more elements or listeners behind.
+
+The keys and fingers were Chromium's simulated ones. I didn't try another browser, a real phone, a screen reader, or listening to the sounds. As the issue asks, I didn't check what README.md calls proved.
+
 ## 2027-01-08, of 7ba5f9e
 
 I found no bug in the game's rules, its records or its saves. I found two small ones in the layout.
