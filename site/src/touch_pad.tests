@@ -12,6 +12,15 @@ fn start_on_touch_screen(width: Int, height: Int) -> BrowserTab {
   tab
 }
 
+// Its screen is as sharp as a real phone's, without which his bow tie is too small to find.
+fn start_on_phone() -> BrowserTab {
+  tab = player.open_touch_tab(390, 664)
+  tab.resize(390, 664, pixel_ratio: 2.0)
+  tab.tap("Set off")
+  wait(100ms)
+  tab
+}
+
 test "one finger runs while another aims, and he glances only when that's lifted" {
   tab = start_on_touch_screen(1280, 800)
   scale = scale_of(tab, garden)
@@ -47,6 +56,43 @@ test "a touch that's interrupted stops him, and petrifies nothing" {
   tab.cancel_touch()
   wait(600ms)
   expect stones(tab) == [] and is_he_at(tab, 320, 590)
+}
+
+test "a thumb that slides from → onto ← turns him round, and back again, until it's lifted" {
+  set_time_limit(120s)
+  tab = start_on_phone()
+  tab.finger_down("Slither right", 32, 32)
+  wait(500ms)
+  tab.finger_move("Slither left", 32, 32)
+  wait(1s)
+
+  // A tumble would have put him back at 190.
+  expect is_he_at(tab, 99, 590)
+  tab.finger_move("Slither right", 32, 32)
+  wait(1s)
+  expect is_he_at(tab, 307, 590)
+  tab.finger_up()
+  wait(500ms)
+  expect is_he_at(tab, 320, 590)
+}
+
+test "a thumb that drifts from → onto the snail keeps him going, and doesn't glance" {
+  tab = start_on_phone()
+  scale = scale_of(tab, garden)
+  tab.finger_down("Slither right", 32, 32)
+  tab.finger_move(garden, 960.0 * scale, 573.0 * scale)
+  wait(500ms)
+  tab.finger_up()
+  wait(500ms)
+  expect is_he_at(tab, 320, 590) and stones(tab) == []
+}
+
+test "a finger that slides from the sky onto → doesn't move him" {
+  tab = start_on_phone()
+  tab.finger_down(garden, 30, 30)
+  tab.finger_move("Slither right", 32, 32)
+  wait(500ms)
+  expect is_he_at(tab, 190, 590)
 }
 
 test "the garden and its hint fit a phone that's held either way" {
