@@ -1,7 +1,11 @@
+import random
 import test_tabs { BrowserTab, css, wait }
 import ./player { garden, is_he_at, scale_of, stones }
+import ./rules/basilisk { Stride, Wish }
+import ./rules/gardens
 import ./rules/geometry { point }
 import ./rules/routes
+import ./rules/world { World }
 
 with test_tabs
 
@@ -93,6 +97,61 @@ test "a finger that slides from the sky onto → doesn't move him" {
   tab.finger_move("Slither right", 32, 32)
   wait(500ms)
   expect is_he_at(tab, 190, 590)
+}
+
+table Place | target: Str     | stride: Stride {
+  left      | "Slither left"  | :left
+  right     | "Slither right" | :right
+  spring    | "Spring"        | :still
+  sky       | garden          | :still
+}
+
+test "however two fingers land, slide and lift, he goes by the arrow that was last taken" {
+  set_time_limit(180s)
+  var dice = random.new(each(1, 2))
+  tab = start_on_phone()
+  tab.set_frame_rate(10)
+  var model = World(gardens.all[0]), down = Map<Int, Place>()
+
+  // The fingers that are steering, and their arrows. The latest is last.
+  var steering = List<(Int, Stride)>()
+  for _ in 0..60 {
+    (finger, place) = (1 + dice.below(2), Place.all[dice.below(4)])
+    if not down.has(finger) {
+      // A spring would take him off the ground, where he's looked for.
+      if place == :spring { continue }
+      tab.finger_down(place.target, 32, 32, finger: finger)
+      down[finger] = place
+      if place.stride != :still { steering.push((finger, place.stride)) }
+    } else if dice.below(4) == 0 {
+      tab.finger_up(finger: finger)
+      _ = down.swap_remove(finger)
+      steering.retain(((other, _)) => other != finger)
+    } else {
+      // Between ← and Spring, it goes by way of the sky, so as not to pass over →.
+      if (down.get(finger), place) is (some(:left), :spring) | (some(:spring), :left) {
+        tab.finger_move(garden, 32, 32, finger: finger)
+      }
+
+      tab.finger_move(place.target, 32, 32, finger: finger)
+      down[finger] = place
+      turns = steering.any(((other, held)) => other == finger and held != place.stride)
+      if turns and place.stride != :still {
+        steering.retain(((other, _)) => other != finger)
+        steering.push((finger, place.stride))
+      }
+    }
+
+    // No time passes while he's heading off the bank.
+    stride = steering.last()?.1 else :still
+    if stride == :right and model.him.position.x > 310.0 { continue }
+
+    // He looks up, so that his chin doesn't hide his bow tie.
+    player.aim_at(tab, 640, 100)
+    wait(200ms)
+    for _ in 0..40 { model.step(Wish { stride }) }
+    expect is_he_at(tab, model.him.position.x, 590)
+  }
 }
 
 test "the garden and its hint fit a phone that's held either way" {
