@@ -25,7 +25,12 @@ It's a web page that draws on a 2D canvas, written in Stet. Stet's pages are exp
 | pause, restart the garden, or turn off the sound | Esc, R and M |
 | choose a garden on the map, or go back | the arrows or Tab, then Enter, or Esc |
 
-A dotted line shows where he's looking. It's gold when it ends on something that can be stone, and red when that's him. On a touch screen, arrow buttons move him, a finger aims, and he glances at the spot where it's lifted. If a garden is too hard, the pause menu lets him go around it, a minute later.
+A dotted line shows where he's looking. It's gold when it ends on something that can be stone, and red when that's him. If a garden is too hard, the pause menu lets him go around it, a minute later.
+
+On a touch screen, arrow buttons move him. A thumb that comes down on ← or → can slide between the two, and keeps him going if it drifts off both. It never springs, aims or glances. A finger that comes down on the garden only aims, wherever it slides, and he glances at the spot where it's lifted. If both directions are held, the later one wins.
+
+These must always hold:
+- A finger that's steering him holds the arrow, ← or →, that it was last over, and none once it's lifted.
 
 ## How long stone lasts
 
@@ -116,6 +121,10 @@ All the rules share these gaps:
 - Only tested: finding that he's at the gate, and so that a crossing is a real one.
 - Only tested: handing each crossing to the records, saving them, other tabs, reading an earlier save, the rosettes, and that a shut garden can't be chosen. If two tabs save records within a few milliseconds, one's may be lost.
 
+**A finger that's steering him holds the arrow that it was last over, and none once it's lifted.**
+- Proved: a steering finger that moves onto an arrow holds that one, and otherwise keeps the one that it had. Sliding never makes another finger steer. A change of arrow makes it the latest hold, which wins. Lifting a finger ends its hold and no other.
+- Only tested: hearing each finger land, move and lift, and finding which arrow it's over.
+
 It's also proved that he's given a thing to stand on just while it's stone, and that a key that moves him is never also taken as a command. Everything else is only tested: running and landing, flowers, the picture and saving. A robot in the tests crosses each garden and picks its flower, which shows that it can be done but not how hard it is. No test listens to the sounds. None of these rules is left to a check at run time.
 
 ## Where the brief and the tickets were silent
@@ -134,7 +143,8 @@ It's also proved that he's given a thing to stand on just while it's stone, and 
 - After that, a restart or a change of garden, he's dazed for 0.55 seconds. He looks about, but doesn't move or lower his shades, so a press that's over by then does nothing. If he tumbles or leaves on the very tick of a glance, its stone is made but no blaze is seen.
 - The picture is a keepsake, so it shows more than three stones: each thing that he petrified, once, in its latest pose. Tall fountains are cut down to fit.
 - A, D, W and S go by their places on the keyboard, and R and M by their letters. If a keyboard puts R or M on one of those places, as Colemak does, that key only moves him or his shades.
-- Esc, R and M act once however long they're held, and R and M do nothing in the pause menu. After a pause or a restart, a key that's still held has to be pressed again.
+- Esc, R and M act once however long they're held, and R and M do nothing in the pause menu. After a pause or a restart, a key or an arrow button that's still held has to be pressed again.
+- A finger that slides onto the other arrow counts as a later press, and one that drifts off and back doesn't. On the arrow buttons, a pen or a mouse acts as a finger does.
 - The browser remembers the walk as it stood at the last gate, the best time, and whether the sound is off. It keeps the picture until he next arrives, and the title card offers it. There's one saved walk for all tabs, and any walk that passes a gate replaces it without asking.
 - "Play again" and "Map" can't be pressed for two seconds, so that a last tap at the arrow buttons doesn't dismiss the picture. Nor can the buttons on a visit's card, or Esc, which then leads to the map. Space never dismisses the card, unless Tab has been used to choose a button.
 - A garden's first crossing sets records, and is announced like any other. The news takes the hint's place for four seconds, or after the last garden is a notice at the party.

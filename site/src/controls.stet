@@ -5,6 +5,7 @@ import ./rules/journey { Event }
 import ./rules/outings { Outings }
 import ./rules/play { Moves }
 import ./rules/presses { Presses, tap_ticks }
+import ./rules/steering { Steering }
 import ./rules/terrain { garden_width }
 
 pub type Control = left | right | spring | shades
@@ -18,8 +19,7 @@ table control_for(code: Str) -> Control? {
   else                           => none
 }
 
-// What's being held to move him, by the name of the key or the button that holds it.
-var held = Map<Text, Control>()
+var steering = Steering()
 var spring_ticks = 0
 var glances = Presses()
 
@@ -33,18 +33,23 @@ var lift_ticks = 0
 var has_other_button = false
 
 pub fn hold(holder: Str, control: Control, now: F64) {
-  if control == :shades { return @glances.hold(holder, now) }
-  @held[holder] = control
-  if control == :spring { @spring_ticks = tap_ticks }
+  match control {
+    :left => @steering.hold(holder, :left)
+    :right => @steering.hold(holder, :right)
+    :spring => @spring_ticks = tap_ticks
+    :shades => @glances.hold(holder, now)
+  }
 }
 
+pub fn slide(finger: Str, over: Stride?) { @steering.slide(finger, over) }
+
 pub fn release(holder: Str) {
-  @held.retain((other, _) => other != holder)
+  @steering.release(holder)
   @glances.release(holder)
 }
 
 pub fn release_all() {
-  @held = Map<Text, Control>()
+  @steering = Steering()
   @spring_ticks = 0
   @lift_ticks = 0
   @glances = Presses()
@@ -92,19 +97,10 @@ pub fn lift_button(event: PointerEvent) {
   if event.button == 0 { release("pointer") }
 }
 
-// If both directions are held, the later one wins.
-fn stride() -> Stride {
-  match @held.values().last_where(control => control is :left | :right) {
-    none => :still
-    some(:left) => :left
-    some(_) => :right
-  }
-}
-
 // Plays one tick, in the frame whose time is `now`.
 pub fn play_tick(edit outings: Outings, now: F64) -> List<Event> {
   aim = if @lift_ticks > 0 { @lifted_at } else { @pointer }
-  moves = Moves { stride: stride(), springs: @spring_ticks > 0, pointer: aim }
+  moves = Moves { stride: @steering.stride(), springs: @spring_ticks > 0, pointer: aim }
   @lift_ticks = max(@lift_ticks - 1, 0)
   @spring_ticks = max(@spring_ticks - 1, 0)
   outings.tick(edit @glances, moves, now)

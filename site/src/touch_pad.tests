@@ -99,6 +99,16 @@ test "a finger that slides from the sky onto → doesn't move him" {
   expect is_he_at(tab, 190, 590)
 }
 
+test "a thumb that's held through a pause has to come down again, though it slides" {
+  tab = start_on_phone()
+  tab.finger_down("Slither right", 32, 32)
+  tab.press("escape")
+  tab.press("escape")
+  tab.finger_move("Slither left", 32, 32)
+  wait(500ms)
+  expect is_he_at(tab, 190, 590)
+}
+
 table Place | target: Str     | stride: Stride {
   left      | "Slither left"  | :left
   right     | "Slither right" | :right
