@@ -59,3 +59,76 @@ test "the notice leaves all of the pause menu's buttons clear, and the card's" {
   expect buttons_in_view(tab) == 3
   tab.click("Try again")
 }
+
+const windows = [
+  (320, 568), (360, 640), (390, 844), (568, 320), (640, 280), (640, 360), (667, 331), (844, 390),
+  (820, 1180), (1024, 700), (1280, 720), (1920, 1080),
+]
+
+fn expect_clear_in_every_window(tab: BrowserTab, others: Str) {
+  for (width, height) in windows {
+    tab.resize(width, height)
+    box = tab.bounding_box(notice)
+    expect box.x >= 0.0 and box.x + box.width <= F64(width) and box.height < 50.0
+    expect not tab.bounding_boxes(others).any(other => other.overlaps(box))
+  }
+}
+
+test "on every screen and in any window, the notice shows and covers no button" {
+  set_time_limit(180s)
+  tab = if each(true, false) { open_touch_tab(640, 480) } else { player.open_small_tab() }
+  tab.set_frame_rate(10)
+  tab.store(:local, "basilisk", `{"unfinished": {"garden": 6}}`)
+  tab.set_storage_full(true)
+  tab.click("Back to garden 7")
+  go_around(tab)
+  expect_clear_in_every_window(tab, css("main button, #garden"))
+  tab.click("Pause")
+  expect_clear_in_every_window(tab, css("dialog button"))
+  tab.click("Go around it, and lose a minute")
+  wait(6s)
+  expect_clear_in_every_window(tab, css("main button, #picture"))
+  tab.click("Map")
+  expect_clear_in_every_window(tab, css("main button, .plot"))
+  tab.resize(640, 480)
+  tab.click("The Lily Pond")
+  wait(100ms)
+  player.cross(tab, routes.at_par[0])
+  expect_clear_in_every_window(tab, css("dialog button"))
+}
+
+test "the title card has the notice too, clear of its buttons" {
+  tab = open_touch_tab(390, 844)
+  tab.set_storage_full(true)
+
+  // The records that this earns can't be saved.
+  tab.store(:local, "basilisk", `{"unfinished": {"garden": 6}, "best_ticks": 62000}`)
+  expect_clear_in_every_window(tab, css("main button"))
+}
+
+test "whatever can't be saved, the notice shows in play, and the garden and its hint keep their room" {
+  set_time_limit(120s)
+  tab = open_touch_tab(390, 844)
+
+  // The grotto has the longest hint. It's open already, so going around saves only the walk.
+  tab.store(:local, "basilisk-records", `{"furthest": 7}`)
+  is_walk = each(true, false)
+  tab.store(:local, "basilisk", `{"unfinished": {"garden": ` + if is_walk { "2}}" } else { "3}}" })
+  tab.click(if is_walk { "Back to garden 3" } else { "Back to garden 4" })
+  var widths = List<F64>()
+  for (width, height) in windows {
+    tab.resize(width, height)
+    widths.push(tab.bounding_box(player.garden).width)
+  }
+
+  expect tab.count(notice) == 0
+  tab.set_storage_full(true)
+  if is_walk { go_around(tab) } else { tab.press("m") }
+  for i, (width, height) in windows {
+    tab.resize(width, height)
+    expect is_notice_clear_of(tab, css("main button, #garden, .hint"), width, height)
+    hint = tab.bounding_box(css(".hint"))
+    expect tab.bounding_box(player.garden).width == widths[i]
+    expect hint.y + hint.height <= F64(height)
+  }
+}
