@@ -67,6 +67,15 @@ These must always hold:
 - A visit never changes a walk, whether waiting or saved, nor the picture or the best time to the party.
 - A time or stones record comes only from a real crossing of that garden. No record ever gets worse, and no garden shuts again.
 
+## When saving fails
+
+If the browser's storage is full or blocked, the game goes on without saving, and a line says so until what it's about has been saved. It's above the status bar in play, and within each other screen, menu and card. It covers neither the garden nor the hint, so there's nothing to dismiss.
+
+**A browser that's killed can lose its last minute of saves,** with no notice. Closing it normally loses nothing.
+
+This must always hold:
+- The notice that the game can't be saved never covers a button.
+
 ## The rules, and what's proved
 
 The game moves in *ticks*, 200 to a second of play, and the proofs are about what any one tick does, unless they say otherwise. The compiler checks that the page has no other way to play a tick, except behind the title card, where it's proved that his shades stay up.
@@ -125,6 +134,9 @@ All the rules share these gaps:
 - Proved: a steering finger that moves onto an arrow holds that one, and otherwise keeps the one that it had. Sliding never makes another finger steer. A change of arrow makes it the latest hold, which wins. Lifting a finger ends its hold and no other.
 - Only tested: hearing each finger land, move and lift, and finding which arrow it's over.
 
+**The notice that the game can't be saved never covers a button.**
+- Only tested: on every screen, in twelve sizes of window.
+
 It's also proved that he's given a thing to stand on just while it's stone, and that a key that moves him is never also taken as a command. Everything else is only tested: running and landing, flowers, the picture and saving. A robot in the tests crosses each garden and picks its flower, which shows that it can be done but not how hard it is. No test listens to the sounds. None of these rules is left to a check at run time.
 
 ## Where the brief and the tickets were silent
@@ -160,4 +172,4 @@ It's also proved that he's given a thing to stand on just while it's stone, and 
 - site/src has the page's state, controls and views.
 - test/real_browser.py tries what a page test can't: another keyboard layout, two mouse buttons at once, and a canvas that the browser wipes.
 
-Of Stet's parts, it uses the look, icons, dialog, shortcuts, list_keys and toasts. The keys that move him don't go through shortcuts, which reports presses but not releases. A record that's set in play isn't a toast, which would cover the garden or the Spring button. It leaves out tooltips, since the only icons without words are the usual ones for pause, sound and direction.
+Of Stet's parts, it uses the look, icons, dialog, shortcuts, list_keys and toasts. The keys that move him don't go through shortcuts, which reports presses but not releases. A record that's set in play isn't a toast, which would cover the garden or the Spring button. For the same reason, the notice about saving is neither a toast nor Stet's own. It leaves out tooltips, since the only icons without words are the usual ones for pause, sound and direction.

@@ -116,7 +116,22 @@ canvas {
 .instructions kbd + kbd { margin-left: 3px }
 
 dialog { width: 400px; background: var(--paper); color: var(--ink) }
-dialog button { width: 100% }
+dialog .stack > button { width: 100% }
+
+/* The notice that the game couldn't be saved. It's always in the flow, so it covers nothing. */
+
+main p.save-notice { margin: 0; font-size: 0.85rem; font-style: normal; font-weight: bold; line-height: 14px }
+
+/* In play, it takes its room from the gaps, and not from the garden. A dialog has its own. */
+main:has(> .save-notice) { gap: 3px }
+main > .save-notice { color: var(--gold); text-align: center }
+main:has(dialog) > .save-notice { visibility: hidden }
+
+/* It sits in a dialog's padding, so that it pushes no button out of view. */
+main dialog > p.save-notice { margin: -18px 0 4px }
+dialog .save-notice, .title-card .save-notice { color: #b81d5d; text-align: center }
+.arrival .save-notice { padding-top: 4px; color: var(--gold) }
+.map .save-notice { flex-basis: 100%; text-align: center }
 
 /* Pars and rosettes */
 
@@ -138,7 +153,7 @@ dd.par { color: #5d5563; font-style: italic }
 .visit-card dd:has(.rosette) { margin-top: auto }
 .visit-card .result { font-size: min(1.25rem, 4.8vw); font-weight: bold; white-space: nowrap }
 .visit-card fieldset { display: flex; flex-flow: row wrap; gap: 8px; margin: 0; padding: 0; border: 0 }
-.visit-card button { flex: 1; width: auto; min-height: 44px; white-space: nowrap }
+.visit-card fieldset button { flex: 1; min-height: 44px; white-space: nowrap }
 
 /* The arrival */
 

@@ -9,6 +9,7 @@ import ./news
 import ./rules/play
 import ./rules/presses { Presses }
 import ./rules/world { World }
+import ./save_notice { SaveNotice }
 import ./stage { Stage }
 import ./status { StatusBar }
 import ./touch_pad { TouchPad }
@@ -32,6 +33,7 @@ view Page() {
     match game.phase {
       :title => <div class="title-screen"><Stage/><TitleCard/></div>
       :playing | :paused | :visited(_, _) => {
+        <SaveNotice/>
         <StatusBar/>
         <Stage/>
         <Hint/>

@@ -7,6 +7,7 @@ import ./art/scene
 import ./game
 import ./rules/gardens
 import ./rules/progress { Progress, minutes_and_seconds }
+import ./save_notice { SaveNotice }
 import ./saves
 
 // It's this wide on any screen, so that it's worth saving from a small one too.
@@ -60,6 +61,7 @@ pub view Arrival(progress: Progress) {
         "and {progress.tumbles.with_noun("tumble", "tumbles")}."
       </h1>
       <p>"On show: {catalog}."</p>
+      <SaveNotice/>
     </div>
     <button class="primary" on.click={save_picture()}>
       <Icon name={icons.download}/>"Save the picture"

@@ -12,6 +12,7 @@ import ./rules/geometry { rect }
 import ./rules/progress { GardenNumber }
 import ./rules/records { Feat, all_rosettes }
 import ./rules/score { stones_text, time_text }
+import ./save_notice { SaveNotice }
 import ./saves
 
 // This is sharp on a phone, where a garden's picture is some 270 of the page's pixels wide.
@@ -91,6 +92,7 @@ pub view GardenMap() {
           <Icon name={icons.arrow_left}/>{way_back_to(game.before_map)}
         </button>
       </nav>
+      <SaveNotice/>
     </header>
     <ol>
       for garden in 0..gardens.all.size {

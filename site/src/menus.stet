@@ -5,6 +5,7 @@ import widgets/shortcuts
 import ./commands
 import ./game
 import ./rules/progress { minutes_and_seconds }
+import ./save_notice { SaveNotice }
 import ./saves
 
 pub view TitleCard() {
@@ -33,6 +34,7 @@ pub view TitleCard() {
     if saves.best_ticks is some(ticks) {
       <p class="best">"At his most punctual, he was {minutes_and_seconds(ticks)} late."</p>
     }
+    <SaveNotice/>
   </section>
 }
 
@@ -58,6 +60,7 @@ pub view PauseMenu() {
     on.close={game.resume()}
     on.keydown={if event.repeat and event.key is "Escape" | "Enter" { event.prevent_default() }}
   >
+    <SaveNotice/>
     <div class="stack">
       <h2>"Catching his breath"</h2>
       <Instructions/>

@@ -132,3 +132,14 @@ test "whatever can't be saved, the notice shows in play, and the garden and its 
     expect hint.y + hint.height <= F64(height)
   }
 }
+
+test "the notice reads as a sentence, and stays until what it's about has been saved" {
+  set_time_limit(120s)
+  tab = player.open_small_tab()
+  walk_without_storage(tab)
+  wait(10s)
+  expect tab.texts(notice) == ["The game couldn't be saved on this device."]
+  tab.set_storage_full(false)
+  go_around(tab)
+  expect tab.count(notice) == 0
+}

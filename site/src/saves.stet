@@ -28,11 +28,11 @@ fn Saved.early_flowers(self) -> List<GardenNumber> {
   (@unfinished?.flowers else []) + (@finished?.flowers else [])
 }
 
-live saved = storage.slot("basilisk", Saved {})
+live saved = storage.slot("basilisk", Saved {}, shows_notice: false)
 
 // These are saved apart from the walks, so a visit never writes over a walk, and a tab that still
 // has the earlier game never writes over a record.
-live record_book = storage.slot("basilisk-records", Records())
+live record_book = storage.slot("basilisk-records", Records(), shows_notice: false)
 
 // The walk as it stood when he last came into a garden, unless he has arrived since.
 pub live unfinished = @saved.value.unfinished
@@ -41,6 +41,7 @@ pub live unfinished = @saved.value.unfinished
 pub live finished = @saved.value.finished
 pub live best_ticks = @saved.value.best_ticks
 pub live records = @record_book.value
+pub live has_failed = @saved.has_failed or @record_book.has_failed
 
 // Gives the records whatever the saved walks have earned.
 fn credit_walks() {

@@ -6,8 +6,9 @@ import ./rules/journey { Event }
 // A tone that slides from one frequency to another. Times are in seconds.
 data Note { from: F64, to: F64, length: F64, delay: F64 = 0.0 }
 
-live setting = storage.slot("basilisk-muted", false)
+live setting = storage.slot("basilisk-muted", false, shows_notice: false)
 pub live is_muted = @setting.value
+pub live has_failed_to_save = @setting.has_failed
 
 // A browser allows sound only after a click or a key press, so this is made for the first note.
 var audio: AudioContext? = none

@@ -8,6 +8,7 @@ import ./rules/journey { Crossing }
 import ./rules/progress { GardenNumber }
 import ./rules/records { Best, Feat }
 import ./rules/score { stones_text, time_text }
+import ./save_notice { SaveNotice }
 
 pub view VisitCard(crossing: Crossing, beaten: List<Feat>) {
   // It appears while he's still being played, perhaps under a thumb or the pointer.
@@ -24,6 +25,7 @@ pub view VisitCard(crossing: Crossing, beaten: List<Feat>) {
     on.close={if @has_settled { game.open_map() }}
     on.keydown.escape={if event.repeat or not @has_settled { event.prevent_default() }}
   >
+    <SaveNotice/>
     <div class="stack">
       // The focus isn't given to a button, which a last tap of Space would press.
       <h2 tabindex="-1" autofocus>
