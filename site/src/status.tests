@@ -1,5 +1,6 @@
-import test_tabs { wait }
+import test_tabs { BrowserTab, css, wait }
 import ./player { glance_at, go_around, start_playing, stones }
+import ./rules/gardens
 
 with test_tabs
 
@@ -20,4 +21,44 @@ test "the bar lists the three newest stones, until each wakes" {
   expect stones(tab).size == 2
   wait(400ms)
   expect stones(tab) == []
+}
+
+// Nothing in the bar is cut short, out of the window, or over anything else.
+fn expect_bar_to_fit(tab: BrowserTab, width: Int, height: Int) {
+  tab.resize(width, height)
+  expect not tab.overflows_horizontally(css("html, .status-bar h1"))
+  parts = tab.bounding_boxes(css(".status-bar h1, .stones li, .tally > *, #garden"))
+  expect parts.size == 9
+  for i, part in parts {
+    expect part.x >= 0.0 and part.x + part.width <= F64(width)
+    expect part.y >= 0.0 and part.y + part.height <= F64(height)
+    expect not parts[..i].any(other => other.overlaps(part))
+  }
+
+  // The garden has all of the window but its margins, and 100 or 120 pixels of its height.
+  around = if width <= 900 or height <= 620 { 100 } else { 120 }
+  expect parts[8].width >= F64(min(width - 16, (height - around) * 16 / 9))
+}
+
+// Goes back to a walk that has six flowers and is 100 minutes late, or else begins a visit.
+fn enter_garden(tab: BrowserTab, number: Int, is_visit: Bool) {
+  walk = `"ticks": 1200000, "flowers": [0, 1, 2, 3, 4, 5]`
+  tab.store(:local, "basilisk", `{"unfinished": {"garden": ` + "{number - 1}, {walk}}}")
+  tab.reload()
+  if is_visit {
+    player.visit(tab, gardens.all[number - 1].name)
+  } else {
+    tab.click("Back to garden {number}")
+  }
+}
+
+test "on a sideways phone, the bar says where he is, and whether it's a visit" {
+  set_time_limit(120s)
+  (is_visit, start) = each((true, "A visit to"), (false, "7 of 8"))
+  tab = player.open_touch_tab(640, 280)
+  enter_garden(tab, 7, is_visit)
+  for (width, height) in [(640, 280), (640, 360), (667, 331), (780, 280), (844, 390)] {
+    expect_bar_to_fit(tab, width, height)
+    expect tab.texts(css("h1")) == ["{start} The Looking-Glass Walk"]
+  }
 }
