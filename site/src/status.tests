@@ -62,3 +62,21 @@ test "on a sideways phone, the bar says where he is, and whether it's a visit" {
     expect tab.texts(css("h1")) == ["{start} The Looking-Glass Walk"]
   }
 }
+
+test "the whole bar fits any sideways screen from 640 by 280 up, in every garden" {
+  set_time_limit(180s)
+  (is_visit, has_touch) = (each(true, false), each(true, false))
+  tab = if has_touch { player.open_touch_tab(640, 280) } else { player.open_small_tab() }
+  for number in 1..=gardens.all.size {
+    enter_garden(tab, number, is_visit)
+    for (width, height) in [(640, 280), (901, 621)] { expect_bar_to_fit(tab, width, height) }
+  }
+
+  // The seventh has the longest name. These are on both sides of each change of style.
+  enter_garden(tab, 7, is_visit)
+  for width in [640, 680, 740, 741, 820, 900, 901, 960, 1280, 2560] {
+    for height in [280, 360, 480, 620, 621, 720, 1440] {
+      if height < width { expect_bar_to_fit(tab, width, height) }
+    }
+  }
+}
