@@ -158,6 +158,7 @@ It's also proved that he's given a thing to stand on just while it's stone, and 
 - Esc, R and M act once however long they're held, and R and M do nothing in the pause menu. After a pause or a restart, a key or an arrow button that's still held has to be pressed again.
 - A finger that slides onto the other arrow counts as a later press, and one that drifts off and back doesn't. On the arrow buttons, a pen or a mouse acts as a finger does.
 - The browser remembers the walk as it stood at the last gate, the best time, and whether the sound is off. It keeps the picture until he next arrives, and the title card offers it. There's one saved walk for all tabs, and any walk that passes a gate replaces it without asking.
+- In a short window, the status bar is wider than the garden. Its title is never cut short, and takes a second line if it must.
 - "Play again" and "Map" can't be pressed for two seconds, so that a last tap at the arrow buttons doesn't dismiss the picture. Nor can the buttons on a visit's card, or Esc, which then leads to the map. Space never dismisses the card, unless Tab has been used to choose a button.
 - A garden's first crossing sets records, and is announced like any other. The news takes the hint's place for four seconds, or after the last garden is a notice at the party.
 - On a walk, he keeps a flower through a restart, so it counts when he then leaves by the gate. One that he takes around the garden goes to the party, but earns no rosette. In a save from before the map, every flower earns one.

@@ -43,18 +43,20 @@ canvas {
 .hint:has(.news) span { opacity: 0 }
 .news { position: absolute; inset: 0; color: var(--gold) }
 
-/* The status bar */
+/* The status bar. Where a short window makes the garden narrow, the bar reaches past its sides. */
 
 .status-bar {
   display: grid;
   grid-template-columns: 1fr auto 1fr;
   align-items: center;
+  justify-self: center;
   gap: 8px 14px;
+  width: max(100%, min(100vw - 16px, var(--bar-width, 960px)));
   white-space: nowrap;
   user-select: none;
 }
 
-.status-bar h1 { margin: 0; white-space: nowrap; font-size: 1.35rem }
+.status-bar h1 { margin: 0; white-space: normal; font-size: 1.35rem; line-height: 1.1 }
 .status-bar small { margin-right: 6px; color: var(--gold); font-size: 0.95rem; font-weight: normal }
 
 .stones { display: flex; gap: 6px; margin: 0; padding: 0; list-style: none }
@@ -290,9 +292,9 @@ main:has(.map) { width: 100% }
 }
 
 @media (max-width: 900px), (max-height: 620px) {
-  main { --around-garden: 100px; gap: 6px }
+  main { --around-garden: 100px; --bar-width: 724px; gap: 6px }
   main:has(.title-screen, .arrival) { width: min(100% - 16px, max(660px, 140dvh)); padding-block: 8px }
-  .status-bar h1 { overflow: hidden; font-size: 1rem; text-overflow: ellipsis }
+  .status-bar h1 { font-size: 1rem }
   .stones li { width: 56px; font-size: 0.75rem }
   .tally span { margin-right: 0; font-size: 0.8rem }
   .tally span svg { display: none }
@@ -318,6 +320,11 @@ main:has(.map) { width: 100% }
   .map ol { grid-template-columns: minmax(0, 1fr); gap: 44px; max-width: 560px; padding: 26px 18px 64px }
   .map li { width: var(--plot-width) }
   .map li:nth-child(even) { justify-self: end }
+}
+
+/* The slots give up the middle, so that the title has room for one line. */
+@media (max-width: 740px) {
+  .status-bar { grid-template-columns: auto auto 1fr; column-gap: 8px }
 }
 
 @media (max-width: 640px) and (orientation: portrait) {
