@@ -75,3 +75,16 @@ test "a command's key acts once however long it's held, in play or in the pause 
     expect tab.screen() == before
   }
 }
+
+test "letting go of a Space that was held from before doesn't end a pause, and a new press does" {
+  tab = start_playing()
+  tab.key_down("space")
+  tab.click("Pause")
+  for _ in 0..5 { tab.key_repeat("space") }
+  tab.key_up("space")
+  wait(3s)
+  expect tab.is_visible("Catching his breath") and tab.texts(role(:timer)) == ["0:00 late"]
+  tab.press("space")
+  wait(1s)
+  expect not tab.is_visible("Catching his breath") and tab.texts(role(:timer)) == ["0:01 late"]
+}
