@@ -88,3 +88,67 @@ test "letting go of a Space that was held from before doesn't end a pause, and a
   wait(1s)
   expect not tab.is_visible("Catching his breath") and tab.texts(role(:timer)) == ["0:01 late"]
 }
+
+test "no key that's down when the pause menu opens does anything there" {
+  set_time_limit(180s)
+  key = each("space", "enter", "escape", "tab", "down", "end", "r", "m", "d")
+  tab = start_playing()
+
+  // The menu is taller than this, so a key could scroll it.
+  tab.resize(640, 480)
+  for repeats in [0, 3] {
+    tab.key_down(key)
+    if not tab.is_visible("Catching his breath") { tab.click("Pause") }
+    (screen, place) = (tab.screen(), tab.bounding_box("Carry on"))
+    for _ in 0..repeats { tab.key_repeat(key) }
+    tab.key_up(key)
+    wait(1s)
+    expect tab.screen() == screen and tab.is_focused("Carry on")
+    expect tab.bounding_box("Carry on") == place
+    tab.click("Carry on")
+    wait(600ms)
+  }
+}
+
+test "no key that's held from before a pause ends it by way of the map" {
+  set_time_limit(120s)
+  key = each("space", "enter", "escape")
+  tab = start_playing()
+  tab.key_down(key)
+  if not tab.is_visible("Catching his breath") { tab.click("Pause") }
+  tab.click("Map")
+  tab.key_repeat(key)
+  goes_back = each(false, true)
+  if goes_back {
+    tab.click("Back to the walk")
+    tab.key_repeat(key)
+  }
+
+  tab.key_up(key)
+  expect tab.is_visible(if goes_back { "Carry on" } else { "Back to the walk" })
+}
+
+test "no click or touch that's begun when the pause menu opens ends the pause" {
+  set_time_limit(180s)
+  (is_finger, spot) = (each(true, false), each("Carry on", "#garden", ".hint", "html"))
+  tab = player.open_touch_tab(844, 390)
+  tab.click("Set off")
+  tab.click("Pause")
+  box = tab.bounding_box(if spot == "Carry on" { spot } else { css(spot) })
+  tab.click("Carry on")
+  wait(1s)
+  (x, y) = (box.x + 12.0, box.y + 12.0)
+  if is_finger {
+    tab.finger_down(css("html"), x, y)
+  } else {
+    tab.point_at(css("html"), x, y)
+    tab.pointer_down()
+  }
+
+  tab.press("escape")
+  if is_finger { tab.finger_up() } else { tab.pointer_up() }
+  wait(1s)
+  expect tab.is_visible("Catching his breath")
+  if is_finger { tab.tap("Carry on") } else { tab.click("Carry on") }
+  expect not tab.is_visible("Catching his breath")
+}
