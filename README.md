@@ -29,8 +29,11 @@ A dotted line shows where he's looking. It's gold when it ends on something that
 
 On a touch screen, arrow buttons move him. A thumb that comes down on ← or → can slide between the two, and keeps him going if it drifts off both. It never springs, aims or glances. A finger that comes down on the garden only aims, wherever it slides, and he glances at the spot where it's lifted. If both directions are held, the later one wins.
 
+A key, a finger or a mouse button that's already down when the pause menu opens does nothing there.
+
 These must always hold:
 - A finger that's steering him holds the arrow, ← or →, that it was last over, and none once it's lifted.
+- A pause ends only by a press that began after it did.
 
 ## How long stone lasts
 
@@ -133,6 +136,9 @@ All the rules share these gaps:
 **A finger that's steering him holds the arrow that it was last over, and none once it's lifted.**
 - Proved: a steering finger that moves onto an arrow holds that one, and otherwise keeps the one that it had. Sliding never makes another finger steer. A change of arrow makes it the latest hold, which wins. Lifting a finger ends its hold and no other.
 - Only tested: hearing each finger land, move and lift, and finding which arrow it's over.
+
+**A pause ends only by a press that began after it did.**
+- Only tested: with keys, a finger and the mouse in the menu, and with keys on the map that it leads to. It relies on the browser to say which of a key's presses are repeats.
 
 **The notice that the game can't be saved never covers a button.**
 - Only tested: on every screen, in twelve sizes of window.

@@ -67,8 +67,8 @@ pub view GardenMap() {
       if game.has_paused_visit { game.return_to_visit() } else { game.leave_map() }
     }
 
-    // The Enter that opened the map may still be held.
-    if event.key == "Enter" and event.repeat { event.prevent_default() }
+    // The Enter that opened the map may still be held, and so may the Space that made him spring.
+    if event.key is "Enter" | " " and event.repeat { event.prevent_default() }
 
     // All four arrows go along the path.
     move =

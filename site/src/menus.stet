@@ -1,4 +1,5 @@
 // The title card and the pause menu.
+import browser
 import icons { Icon }
 import widgets/dialog
 import widgets/shortcuts
@@ -53,12 +54,28 @@ view Instructions() {
   </dl>
 }
 
+// A finger that was already down would otherwise tap whatever has appeared under it.
+fn ignore_earlier_touches() {
+  document.on_touchend(event => {
+    if event.target?.as<browser.Element>()?.closest("dialog") is none { event.prevent_default() }
+  })
+}
+
 pub view PauseMenu() {
-  // The Esc or the Enter that opened it may still be held.
+  // The keys that have been pressed since it opened. Any other was already down, and does nothing.
+  var new_keys = Set<Text>()
+
+  fn press_key(event: KeyEvent) {
+    if not event.repeat { _ = @new_keys.add(event.code) }
+    if not @new_keys.has(event.code) { event.prevent_default() }
+  }
+
   <dialog.Dialog
     aria-label="Paused"
     on.close={game.resume()}
-    on.keydown={if event.repeat and event.key is "Escape" | "Enter" { event.prevent_default() }}
+    on.mount={ignore_earlier_touches()}
+    on.keydown={press_key(event)}
+    on.keyup={if not @new_keys.has(event.code) { event.prevent_default() }}
   >
     <SaveNotice/>
     <div class="stack">
