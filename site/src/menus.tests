@@ -152,3 +152,31 @@ test "no click or touch that's begun when the pause menu opens ends the pause" {
   if is_finger { tab.tap("Carry on") } else { tab.click("Carry on") }
   expect not tab.is_visible("Catching his breath")
 }
+
+test "M turns the sound off in the pause menu, once however long it's held, and he's no later" {
+  tab = start_playing()
+  tab.click("Pause")
+  tab.key_down("m")
+  for _ in 0..5 { tab.key_repeat("m") }
+  tab.key_up("m")
+  wait(2s)
+  expect tab.is_visible("Catching his breath") and tab.texts(role(:timer)) == ["0:00 late"]
+  expect tab.is_visible("Turn the sound on")
+  tab.reload()
+  tab.click("Set off")
+  expect tab.is_visible("Turn the sound on")
+}
+
+test "R in the pause menu restarts a visit" {
+  set_time_limit(120s)
+  tab = player.open_small_tab()
+  player.visit(tab, "The Lily Pond")
+  tab.press("r")
+  wait(5s)
+  player.glance_at(tab, 1038, 573)
+  tab.click("Pause")
+  expect player.stones(tab) == ["snail"]
+  tab.press("r")
+  expect not tab.is_visible("Catching his breath") and player.stones(tab) == []
+  expect tab.texts(css(".tally span")) == ["0 stones", "0.0 s"]
+}
