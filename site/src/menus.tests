@@ -1,4 +1,4 @@
-import test_tabs { css, role, wait }
+import test_tabs { css, open_tab, role, wait }
 import ./commands
 import ./player { go_around, hold_for, is_he_at, start_playing }
 
@@ -179,4 +179,41 @@ test "R in the pause menu restarts a visit" {
   tab.press("r")
   expect not tab.is_visible("Catching his breath") and player.stones(tab) == []
   expect tab.texts(css(".tally span")) == ["0 stones", "0.0 s"]
+}
+
+table button_for(command: commands.Command) -> Str {
+  :pause   => "Carry on"
+  :restart => "Restart this garden"
+  :mute    => "Turn the sound off"
+}
+
+test "each key that the pause menu lists does just what its button does, wherever the focus is" {
+  set_time_limit(180s)
+  command = commands.all[each(0..commands.all.size)]
+  leaves_buttons = each(false, true)
+  var screens = List<Text>()
+  for uses_key in [false, true] {
+    tab = open_tab("/", browser: "{uses_key}")
+    tab.set_frame_rate(10)
+    tab.click("Set off")
+    wait(1200ms)
+    player.glance_at(tab, 960, 573)
+    expect player.stones(tab) == ["snail"]
+
+    // The sound's button is behind the menu.
+    if not uses_key and command.id == :mute { tab.click(button_for(command.id)) }
+    tab.click("Pause")
+    if uses_key {
+      if leaves_buttons { tab.click(css("dialog h2")) }
+      tab.press(command.keys)
+    } else if command.id != :mute {
+      tab.click(button_for(command.id))
+    }
+
+    wait(1s)
+    screens.push(tab.screen())
+    tab.close()
+  }
+
+  expect screens[0] == screens[1]
 }
