@@ -29,7 +29,7 @@ A dotted line shows where he's looking. It's gold when it ends on something that
 
 On a touch screen, arrow buttons move him. A thumb that comes down on ← or → can slide between the two, and keeps him going if it drifts off both. It never springs, aims or glances. A finger that comes down on the garden only aims, wherever it slides, and he glances at the spot where it's lifted. If both directions are held, the later one wins.
 
-A key, a finger or a mouse button that's already down when the pause menu opens does nothing there.
+In the pause menu, R restarts the garden, and M turns the sound on or off and leaves the game paused. A key, a finger or a mouse button that's already down when the menu opens does nothing there.
 
 These must always hold:
 - A finger that's steering him holds the arrow, ← or →, that it was last over, and none once it's lifted.
@@ -143,7 +143,7 @@ All the rules share these gaps:
 **The notice that the game can't be saved never covers a button.**
 - Only tested: on every screen, in twelve sizes of window.
 
-It's also proved that he's given a thing to stand on just while it's stone, and that a key that moves him is never also taken as a command. Everything else is only tested: running and landing, flowers, the picture and saving. A robot in the tests crosses each garden and picks its flower, which shows that it can be done but not how hard it is. No test listens to the sounds. None of these rules is left to a check at run time.
+It's also proved that he's given a thing to stand on just while it's stone, and that a key that moves him or his shades is never taken as a command, in play or in the pause menu. Everything else is only tested: running and landing, flowers, the picture and saving. A robot in the tests crosses each garden and picks its flower, which shows that it can be done but not how hard it is. No test listens to the sounds. None of these rules is left to a check at run time.
 
 ## Where the brief and the tickets were silent
 
@@ -161,7 +161,7 @@ It's also proved that he's given a thing to stand on just while it's stone, and 
 - After that, a restart or a change of garden, he's dazed for 0.55 seconds. He looks about, but doesn't move or lower his shades, so a press that's over by then does nothing. If he tumbles or leaves on the very tick of a glance, its stone is made but no blaze is seen.
 - The picture is a keepsake, so it shows more than three stones: each thing that he petrified, once, in its latest pose. Tall fountains are cut down to fit.
 - A, D, W and S go by their places on the keyboard, and R and M by their letters. If a keyboard puts R or M on one of those places, as Colemak does, that key only moves him or his shades.
-- Esc, R and M act once however long they're held, and R and M do nothing in the pause menu. After a pause or a restart, a key or an arrow button that's still held has to be pressed again.
+- Esc, R and M act once however long they're held. After a pause or a restart, a key or an arrow button that's still held has to be pressed again.
 - A finger that slides onto the other arrow counts as a later press, and one that drifts off and back doesn't. On the arrow buttons, a pen or a mouse acts as a finger does.
 - The browser remembers the walk as it stood at the last gate, the best time, and whether the sound is off. It keeps the picture until he next arrives, and the title card offers it. There's one saved walk for all tabs, and any walk that passes a gate replaces it without asking.
 - In a short window, the status bar is wider than the garden. Its title is never cut short, and takes a second line if it must.

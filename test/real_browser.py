@@ -179,6 +179,20 @@ class Devices(unittest.TestCase):
             tab.call("Input.dispatchKeyEvent", type=change, code="KeyS", key="r")
         tab.expect_soon("document.querySelector('.stones .taken')")
 
+    def test_the_key_that_lowers_his_shades_is_not_r_in_the_pause_menu_on_a_colemak_keyboard(self):
+        open_page("Set off")
+        tab.expect_soon("document.querySelector('[aria-label=Pause]')")
+        tab.evaluate("document.querySelector('[aria-label=Pause]').click()")
+        tab.expect_soon("document.querySelector('dialog[open]')")
+
+        # Once M has been heard, so has the key before it.
+        for code, key in [("KeyS", "r"), ("KeyM", "m")]:
+            for change in ["keyDown", "keyUp"]:
+                tab.call("Input.dispatchKeyEvent", type=change, code=code, key=key)
+        self.addCleanup(tab.evaluate, "localStorage.clear()")
+        tab.expect_soon("document.querySelector('[aria-label=\"Turn the sound on\"]')")
+        self.assertTrue(tab.evaluate("Boolean(document.querySelector('dialog[open]'))"))
+
     def test_a_click_counts_while_the_right_button_is_held(self):
         use_buttons(watch_snail(), ["right", "left", "left", "right"])
         tab.expect_soon("document.querySelector('.stones .taken')")

@@ -25,7 +25,7 @@ fn press_key(event: KeyEvent) {
   claim if controls.hold called { commands.press_key never called }
 
   if game.phase != :playing { return }
-  if not controls.press_key(event) { commands.press_key(event) }
+  if controls.has_key(event) { controls.press_key(event) } else { commands.press_key(event) }
 }
 
 view Page() {

@@ -1,5 +1,6 @@
 // The keys that aren't for moving him.
 import widgets/shortcuts
+import ./controls
 import ./game
 import ./sound
 
@@ -14,6 +15,9 @@ pub const all: List<shortcuts.Command<Command>> = [
 var listener = shortcuts.Listener()
 
 pub fn press_key(event: KeyEvent) {
+  // In play or in the pause menu, a key that moves him or his shades is never taken as a command.
+  proved require not controls.has_key(event)
+
   command = @listener.press(event, all) else return
   if event.repeat { return }
   match command {

@@ -55,13 +55,14 @@ pub fn release_all() {
   @glances = Presses()
 }
 
-// Returns whether the key is one of his controls.
-pub fn press_key(event: KeyEvent) -> Bool {
-  if event.ctrl or event.meta or event.alt { return false }
-  control = control_for(event.code) else return false
+// Whether it's one of the keys that move him or his shades.
+pub fn has_key(event: KeyEvent) -> Bool { control_for(event.code) is not none }
+
+pub fn press_key(event: KeyEvent) {
+  if event.ctrl or event.meta or event.alt { return }
+  control = control_for(event.code) else return
   event.prevent_default()
   if not event.repeat { hold(event.code, control, event.time_stamp) }
-  true
 }
 
 pub fn move_pointer(event: PointerEvent) {

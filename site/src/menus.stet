@@ -4,6 +4,7 @@ import icons { Icon }
 import widgets/dialog
 import widgets/shortcuts
 import ./commands
+import ./controls
 import ./game
 import ./rules/progress { minutes_and_seconds }
 import ./save_notice { SaveNotice }
@@ -67,7 +68,10 @@ pub view PauseMenu() {
 
   fn press_key(event: KeyEvent) {
     if not event.repeat { _ = @new_keys.add(event.code) }
-    if not @new_keys.has(event.code) { event.prevent_default() }
+    if not @new_keys.has(event.code) { return event.prevent_default() }
+
+    // Esc is left to the dialog, which it closes.
+    if event.key != "Escape" and not controls.has_key(event) { commands.press_key(event) }
   }
 
   <dialog.Dialog
