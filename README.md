@@ -10,10 +10,6 @@ It's a web page that draws on a 2D canvas, written in Stet. Stet's pages are exp
     stet prove
     stet release        # writes the site to site/dist
 
-## An open question
-
-**Should a stone that's made just after a gnome wait for him?** The brief says that the oldest wakes first, and a gnome now lasts ten seconds, so a six-second stone can't always wake on time. Today it waits, which keeps both rules and gives nothing less time than it had. But if that stone is the basilisk, catching his reflection costs him up to four seconds more. The alternative is to let it wake ahead of the gnome, which would need a change to the brief.
-
 ## Playing
 
 | To | Use |
@@ -39,7 +35,7 @@ These must always hold:
 
 A gnome stays stone for ten seconds of play, on walks and visits alike, and anything else for six. Looking at a stone adds nothing. Any stone, a gnome included, is cut short by a restart, by leaving the garden, or by a fourth stone when it's the oldest of three.
 
-The oldest still wakes first. So if a stone's six seconds would end before an older stone is due, it lasts until just after that one. That happens to whatever is caught in the four seconds after a gnome. A stone's time is settled when it's made, and stays the same if the gnome is then cut short.
+The oldest still wakes first. So if a stone's six seconds would end before an older stone is due, it lasts until just after that one. That happens to whatever is caught in the four seconds after a gnome, the basilisk included. A stone's time is settled when it's made, and stays the same if the gnome is then cut short.
 
 Each stone's ring, and its slot in the status bar, start full and run down evenly until it wakes. For its last 1.32 seconds the ring is red, and a thing trembles.
 
