@@ -11,6 +11,11 @@ pub fn Steering.new() -> Steering { Steering {} }
 
 // The direction that this key or finger holds, if it's steering him.
 pub fn Steering.held_by(self, holder: Str) -> Stride? {
+  claim match result {
+    some(stride) => any hold in @holds { hold.holder == holder and hold.stride == stride }
+    none => every hold in @holds { hold.holder != holder }
+  }
+
   @holds.last_where(hold => hold.holder == holder)?.stride
 }
 
