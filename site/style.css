@@ -305,6 +305,12 @@ main:has(.map) { width: 100% }
   .visit-card dd.par, .visit-card .badge { font-size: 0.76rem }
 }
 
+/* In a short window, the list of keys would push the pause menu's buttons out of view. */
+@media (max-height: 520px) and (min-width: 700px) and (not (pointer: coarse)) {
+  .pause-menu { width: 660px }
+  .pause-menu > .stack { display: grid; grid-template-columns: 1fr auto; align-items: center; gap: 24px }
+}
+
 /* Where the map scrolls a long way, the way back stays under a thumb. */
 @media (max-width: 819px), (max-height: 620px) {
   .map nav { position: fixed; z-index: 2; inset: auto 8px 10px; justify-content: center; pointer-events: none }

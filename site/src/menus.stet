@@ -75,6 +75,7 @@ pub view PauseMenu() {
   }
 
   <dialog.Dialog
+    class="pause-menu"
     aria-label="Paused"
     on.close={game.resume()}
     on.mount={ignore_earlier_touches()}
@@ -83,15 +84,19 @@ pub view PauseMenu() {
   >
     <SaveNotice/>
     <div class="stack">
-      <h2>"Catching his breath"</h2>
-      <Instructions/>
-      <shortcuts.Sheet commands={commands.all}/>
-      <button class="primary" autofocus on.click={game.resume()}>"Carry on"</button>
-      <button on.click={game.restart_garden()}>"Restart this garden"</button>
-      if not game.outings.is_visiting() {
-        <button on.click={game.take_detour()}>"Go around it, and lose a minute"</button>
-      }
-      <button on.click={game.open_map()}><Icon name={icons.map}/>"Map"</button>
+      <div class="stack">
+        <h2>"Catching his breath"</h2>
+        <Instructions/>
+        <shortcuts.Sheet commands={commands.all}/>
+      </div>
+      <div class="stack">
+        <button class="primary" autofocus on.click={game.resume()}>"Carry on"</button>
+        <button on.click={game.restart_garden()}>"Restart this garden"</button>
+        if not game.outings.is_visiting() {
+          <button on.click={game.take_detour()}>"Go around it, and lose a minute"</button>
+        }
+        <button on.click={game.open_map()}><Icon name={icons.map}/>"Map"</button>
+      </div>
     </div>
   </dialog.Dialog>
 }

@@ -44,7 +44,7 @@ test "on an upright phone, the notice that the game can't be saved leaves the ar
 
 test "the notice leaves all of the pause menu's buttons clear, and the card's" {
   set_time_limit(120s)
-  (width, height, has_touch) = each((1280, 720, false), (844, 390, true))
+  (width, height, has_touch) = each((1280, 720, false), (844, 390, false), (844, 390, true))
   tab = if has_touch { open_touch_tab(width, height) } else { open_tab("/") }
   tab.resize(width, height)
   tab.set_frame_rate(10)
