@@ -159,7 +159,7 @@ It's also proved that he's given a thing to stand on just while it's stone, and 
 - A, D, W and S go by their places on the keyboard, and R and M by their letters. If a keyboard puts R or M on one of those places, as Colemak does, that key only moves him or his shades.
 - Esc, R and M act once however long they're held. After a pause or a restart, a key or an arrow button that's still held has to be pressed again.
 - A finger that slides onto the other arrow counts as a later press, and one that drifts off and back doesn't. On the arrow buttons, a pen or a mouse acts as a finger does.
-- The browser remembers the walk as it stood at the last gate, the best time, and whether the sound is off. It keeps the picture until he next arrives, and the title card offers it. There's one saved walk for all tabs, and any walk that passes a gate replaces it without asking.
+- The browser remembers the walk as it stood at the last gate, the best time, and whether the sound is off. It keeps the picture until he next arrives, and the title card offers it. There's one saved walk for all tabs, and any walk that passes a gate or goes around a garden replaces it without asking.
 - In a short window, the status bar is wider than the garden. Its title is never cut short, and takes a second line if it must.
 - "Play again" and "Map" can't be pressed for two seconds, so that a last tap at the arrow buttons doesn't dismiss the picture. Nor can the buttons on a visit's card, or Esc, which then leads to the map. Space never dismisses the card, unless Tab has been used to choose a button.
 - A garden's first crossing sets records, and is announced like any other. The news takes the hint's place for four seconds, or after the last garden is a notice at the party.
@@ -167,6 +167,13 @@ It's also proved that he's given a thing to stand on just while it's stone, and 
 - A walk's first garden, and the one that a saved walk goes back to, begin with no daze, so that crossing is timed from its first moment.
 - The map of a paused visit leads back to that visit too. Choosing a garden or leaving the map ends it. Only the page holds a waiting walk, so a reload goes back to its last gate, as it always has.
 - The card shows a rosette for each par that this try met, and for its flower, whether or not that's a record.
+
+## Known limits
+
+- Pause can't be tapped while another finger is down.
+- A stone at the very top of the garden shows its time only in its slot.
+- A keyboard with no Latin R or M has only the buttons for restarting and for the sound.
+- On a small sideways phone, the → button overlaps the hint and his tail.
 
 ## The code
 
