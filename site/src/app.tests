@@ -32,6 +32,27 @@ test "a tap of Space between two frames still makes him spring" {
   expect is_he_at(tab, 190, 461)
 }
 
+test "W and ↑ make him spring too" {
+  tab = start_playing()
+  tab.press(each("w", "up"))
+  wait(400ms)
+  expect is_he_at(tab, 190, 461)
+}
+
+test "if both directions are held, the later one wins until it's let go" {
+  tab = start_playing()
+  tab.key_down("d")
+  wait(500ms)
+  tab.key_down("a")
+  wait(500ms)
+  expect is_he_at(tab, 229, 590)
+  tab.key_up("a")
+  wait(500ms)
+  tab.key_up("d")
+  wait(500ms)
+  expect is_he_at(tab, 320, 590)
+}
+
 test "a click turns the snail gray, and pointing at it doesn't" {
   tab = start_playing()
   wait(1s)

@@ -82,3 +82,14 @@ test "a key that repeats while it's held is still one press" {
   wait(450ms)
   expect stones(tab) == ["snail"]
 }
+
+test "a key that's pressed with Ctrl or Alt does nothing" {
+  tab = watch_snail_until(500ms)
+  for keys in ["ctrl+space", "ctrl+s", "alt+down", "ctrl+m"] { tab.press(keys) }
+  wait(400ms)
+  expect player.is_he_at(tab, 190, 590) and stones(tab) == []
+  expect tab.is_visible("Turn the sound off")
+  tab.press("s")
+  wait(100ms)
+  expect stones(tab) == ["snail"]
+}

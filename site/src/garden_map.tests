@@ -1,5 +1,6 @@
 import test_tabs { BrowserTab, css, open_tab, role, wait }
 import ./player { go_around, is_he_at, open_gardens, open_map, records_of, start_playing }
+import ./rules/routes
 
 with test_tabs
 
@@ -41,6 +42,32 @@ test "the party offers the map, which leads back to the picture" {
   expect tab.is_visible("On show: a self-portrait.")
 }
 
+test "after two visits, the map still leads back to the party, whose buttons wait again" {
+  set_time_limit(120s)
+  tab = player.open_small_tab()
+  save = `{"finished": {"garden": 7, "sculptures": [{"garden": 0, "id": 4, "age": 5}]}}`
+  tab.store(:local, "basilisk", save)
+  tab.click("See his last picture")
+  caption = tab.texts(css(".arrival div"))
+  wait(2s)
+  player.visit(tab, "The Lily Pond")
+  player.cross(tab, routes.at_par[0])
+  wait(2s)
+  tab.click("Next garden")
+  open_map(tab)
+  expect tab.is_focused("The Butterfly Terrace")
+  expect tab.texts(css(".map nav button")) == ["Back to the visit", "Back to the party"]
+
+  tab.click("Back to the party")
+  expect tab.texts(css(".arrival div")) == caption and tab.is_visible("On show: 1 snail.")
+  expect player.is_gray(player.color_at(tab, 633, 391, canvas: css("#picture")))
+  expect tab.is_enabled("Save the picture")
+  wait(1900ms)
+  expect tab.is_disabled("Map") and tab.is_disabled("Play again")
+  wait(100ms)
+  expect tab.is_enabled("Map") and tab.is_enabled("Play again")
+}
+
 test "each garden shows its own records, and its own picture" {
   tab = open_tab("/")
   bests =
@@ -75,6 +102,20 @@ test "the arrow keys go along the open gardens, and Enter visits one" {
   expect tab.is_focused("The Fountain Court")
   tab.press("left")
   tab.press("enter")
+  expect tab.texts(css("h1")) == ["A visit to The Butterfly Terrace"]
+}
+
+test "the focus begins on the garden that he's in, and Space visits the one that has it" {
+  set_time_limit(120s)
+  tab = start_playing()
+  go_around(tab, gardens: 2)
+  open_map(tab)
+  expect tab.is_focused("The Fountain Court")
+  tab.press("right")
+  expect tab.is_focused("The Fountain Court")
+  tab.press("up")
+  expect tab.is_focused("The Butterfly Terrace")
+  tab.press("space")
   expect tab.texts(css("h1")) == ["A visit to The Butterfly Terrace"]
 }
 

@@ -153,6 +153,12 @@ test "no click or touch that's begun when the pause menu opens ends the pause" {
   expect not tab.is_visible("Catching his breath")
 }
 
+test "once a pause is over, a finger can tap the status bar's buttons again" {
+  tab = player.open_touch_tab(390, 664)
+  for button in ["Set off", "Pause", "Carry on", "Turn the sound off", "Pause"] { tab.tap(button) }
+  expect tab.is_visible("Turn the sound on") and tab.is_visible("Catching his breath")
+}
+
 test "M turns the sound off in the pause menu, once however long it's held, and he's no later" {
   tab = start_playing()
   tab.click("Pause")

@@ -42,6 +42,22 @@ test "a crossing that beats nothing isn't announced" {
   expect tab.texts(css("h1")) == ["2 of 8 The Butterfly Terrace"] and not tab.is_visible(news)
 }
 
+test "a visit shows its own hint, and not the news of the walk's record" {
+  set_time_limit(120s)
+  tab = open_small_tab()
+  tab.click("Set off")
+  wait(100ms)
+  cross(tab, across_lily_pond(50, 2))
+  expect tab.texts(news) == ["New records for The Lily Pond: 5.0 s, 2 stones"]
+  player.visit(tab, "The Lily Pond")
+  expect tab.has_text(css(".hint"), "Point at a falling leaf") and tab.count(news) == 0
+
+  // The news hadn't just run out.
+  open_map(tab)
+  tab.click("Back to the walk")
+  expect tab.count(news) == 1
+}
+
 test "a record in the last garden is announced at the party" {
   set_time_limit(120s)
   tab = open_small_tab()

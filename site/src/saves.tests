@@ -20,6 +20,23 @@ test "a reload offers the garden that he had reached, with the clock where it wa
   expect tab.texts(css("h1")) == ["1 of 8 The Lily Pond"]
 }
 
+test "a new walk replaces the saved one when he goes around a garden, and not when he restarts" {
+  set_time_limit(120s)
+  tab = open_small_tab()
+  tab.store(:local, "basilisk", `{"unfinished": {"garden": 6}, "keeps_records": true}`)
+  tab.click("Start afresh")
+  tab.press("r")
+  wait(600ms)
+  tab.reload()
+  expect tab.is_visible("Back to garden 7")
+  tab.click("Start afresh")
+  go_around(tab)
+  tab.reload()
+  expect tab.is_visible("Back to garden 2")
+  open_map(tab)
+  expect open_gardens(tab).size == 7
+}
+
 test "arriving forgets the walk, and keeps the better of two times" {
   (earlier, best) = each((6000, "0:30"), (18_000, "1:00"))
   tab = open_tab("/")

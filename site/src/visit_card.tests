@@ -12,6 +12,11 @@ fn records_named(tab: BrowserTab) -> List<Text> {
   tab.texts(css(".visit-card dl div:has(.badge) dt"))
 }
 
+// The results that have a rosette on the card.
+fn rosettes_for(tab: BrowserTab) -> List<Text> {
+  tab.texts(css(".visit-card dl div:has(.rosette) dt"))
+}
+
 fn tally(tab: BrowserTab) -> List<Text> { tab.texts(css(".tally span")) }
 
 test "three visits set the Lily Pond's records one by one, and save no walk" {
@@ -45,6 +50,23 @@ test "three visits set the Lily Pond's records one by one, and save no walk" {
   open_map(tab)
   expect records_of(tab, 1) == ["12.3 s", "2 stones", "Picked"]
     and player.open_gardens(tab).size == 2
+}
+
+test "the card's rosettes are for this try, whatever the records are" {
+  set_time_limit(120s)
+  tab = open_small_tab()
+  best = `{"tenths": 40, "stones": 2, "has_flower": true}`
+  tab.store(:local, "basilisk-records", `{"furthest": 1, "bests": [[0, ` + best + "]]}")
+  visit(tab, "The Lily Pond")
+  cross(tab, across_lily_pond(55, 2, picks_flower: true))
+  expect results(tab) == ["5.5 s", "2 stones", "Picked"] and records_named(tab) == []
+  expect rosettes_for(tab) == ["Time", "Stones", "Flower"]
+  wait(2s)
+
+  tab.click("Try again")
+  cross(tab, across_lily_pond(56, 2))
+  expect results(tab) == ["5.6 s", "2 stones", "Missed"] and records_named(tab) == []
+  expect rosettes_for(tab) == ["Stones"]
 }
 
 test "a try's time and stones run on through a statue and a tumble, until it's restarted" {
