@@ -5,6 +5,7 @@ import widgets/toasts
 import ./art/picture
 import ./art/scene
 import ./game
+import ./leftovers { Settling }
 import ./rules/gardens
 import ./rules/progress { Progress, minutes_and_seconds }
 import ./save_notice { SaveNotice }
@@ -35,17 +36,13 @@ pub view Arrival(progress: Progress) {
   // "Map" or "Play again" may appear under a thumb that's still tapping the arrow buttons.
   var has_settled = false
 
-  task settle {
-    await sleep(2s)
-    @has_settled = true
-  }
-
   catalog = if progress.sculpture_count() == 0 {
     "nothing at all"
   } else {
     progress.catalog().join(", ")
   }
 
+  <Settling has_settled={edit @has_settled}/>
   <canvas
     id="picture"
     role="img"

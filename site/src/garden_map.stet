@@ -6,6 +6,7 @@ import ./art/brush { Brush }
 import ./art/estate
 import ./art/scene
 import ./game { Phase }
+import ./leftovers
 import ./rosette { Ribbons, Rosette }
 import ./rules/gardens
 import ./rules/geometry { rect }
@@ -60,17 +61,18 @@ pub view GardenMap() {
 
   fn press_key(event: KeyEvent) {
     if event.ctrl or event.meta or event.alt { return }
-    if event.key == "Escape" {
-      // Otherwise the same press would go on to close the pause menu.
-      event.prevent_default()
-      if event.repeat { return }
-      if game.has_paused_visit { game.return_to_visit() } else { game.leave_map() }
-    }
+    if leftovers.ignore_repeat(event) { return }
+    if event.key == "Escape" { go_back(event) } else { move_focus(event) }
+  }
 
-    // The Enter that opened the map may still be held, and so may the Space that made him spring.
-    if event.key is "Enter" | " " and event.repeat { event.prevent_default() }
+  fn go_back(event: KeyEvent) {
+    // Otherwise the same press would go on to close the pause menu.
+    event.prevent_default()
+    if game.has_paused_visit { game.return_to_visit() } else { game.leave_map() }
+  }
 
-    // All four arrows go along the path.
+  // All four arrows go along the path.
+  fn move_focus(event: KeyEvent) {
     move =
       list_keys.move_for(event.key, :row) else list_keys.move_for(event.key, :column) else return
     event.prevent_default()

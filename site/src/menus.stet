@@ -1,11 +1,11 @@
 // The title card and the pause menu.
-import browser
 import icons { Icon }
 import widgets/dialog
 import widgets/shortcuts
 import ./commands
 import ./controls
 import ./game
+import ./leftovers { FreshKeys }
 import ./rules/progress { minutes_and_seconds }
 import ./save_notice { SaveNotice }
 import ./saves
@@ -55,20 +55,11 @@ view Instructions() {
   </dl>
 }
 
-// A finger that was already down would otherwise tap whatever has appeared under it.
-fn ignore_earlier_touches() {
-  document.on_touchend(event => {
-    if event.target?.as<browser.Element>()?.closest("dialog") is none { event.prevent_default() }
-  })
-}
-
 pub view PauseMenu() {
-  // The keys that have been pressed since it opened. Any other was already down, and does nothing.
-  var new_keys = Set<Text>()
+  var fresh_keys = FreshKeys()
 
   fn press_key(event: KeyEvent) {
-    if not event.repeat { _ = @new_keys.add(event.code) }
-    if not @new_keys.has(event.code) { return event.prevent_default() }
+    if not @fresh_keys.press(event) { return }
 
     // Esc is left to the dialog, which it closes.
     if event.key != "Escape" and not controls.has_key(event) { commands.press_key(event) }
@@ -78,9 +69,9 @@ pub view PauseMenu() {
     class="pause-menu"
     aria-label="Paused"
     on.close={game.resume()}
-    on.mount={ignore_earlier_touches()}
+    on.mount={leftovers.ignore_earlier_touches()}
     on.keydown={press_key(event)}
-    on.keyup={if not @new_keys.has(event.code) { event.prevent_default() }}
+    on.keyup={@fresh_keys.release(event)}
   >
     <SaveNotice/>
     <div class="stack">

@@ -2,6 +2,7 @@
 import icons { Icon }
 import widgets/dialog
 import ./game
+import ./leftovers { Settling }
 import ./rosette { Rosette }
 import ./rules/gardens
 import ./rules/journey { Crossing }
@@ -11,14 +12,10 @@ import ./rules/score { stones_text, time_text }
 import ./save_notice { SaveNotice }
 
 pub view VisitCard(crossing: Crossing, beaten: List<Feat>) {
-  // It appears while he's still being played, perhaps under a thumb or the pointer.
+  // Its buttons may appear under a thumb or the pointer, and Esc may have been meant as a pause.
   var has_settled = false
 
-  task settle {
-    await sleep(2s)
-    @has_settled = true
-  }
-
+  <Settling has_settled={edit @has_settled}/>
   <dialog.AlertDialog
     class="visit-card"
     aria-label="Through the gate"
