@@ -1,9 +1,9 @@
 // A polite basilisk is late for a party, and his glance turns things to stone for a little while.
 import ./arrival { Arrival }
-import ./commands
 import ./controls
 import ./game
 import ./garden_map { GardenMap }
+import ./keyboard
 import ./menus { PauseMenu, TitleCard }
 import ./news
 import ./rules/play
@@ -20,16 +20,12 @@ claim never uses World.step except [play.tick, game.idle]
 claim never uses Presses.tick except [play.tick]
 claim never uses Presses.count_stone except [play.tick]
 
-fn press_key(event: KeyEvent) {
-  // Whatever letter a keyboard gives it, a key that moves him or his shades does nothing else.
-  claim if controls.hold called { commands.press_key never called }
-
-  if game.phase != :playing { return }
-  if controls.has_key(event) { controls.press_key(event) } else { commands.press_key(event) }
-}
-
 view Page() {
-  <main class="light" on.keydown={press_key(event)} on.keyup={controls.release(event.code)}>
+  <main
+    class="light"
+    on.keydown={if game.phase == :playing { keyboard.press_key(event) }}
+    on.keyup={controls.release(event.code)}
+  >
     match game.phase {
       :title => <div class="title-screen"><Stage/><TitleCard/></div>
       :playing | :paused | :visited(_, _) => {

@@ -3,8 +3,8 @@ import icons { Icon }
 import widgets/dialog
 import widgets/shortcuts
 import ./commands
-import ./controls
 import ./game
+import ./keyboard
 import ./leftovers { FreshKeys }
 import ./rules/progress { minutes_and_seconds }
 import ./save_notice { SaveNotice }
@@ -62,7 +62,7 @@ pub view PauseMenu() {
     if not @fresh_keys.press(event) { return }
 
     // Esc is left to the dialog, which it closes.
-    if event.key != "Escape" and not controls.has_key(event) { commands.press_key(event) }
+    if event.key != "Escape" { keyboard.press_key(event) }
   }
 
   <dialog.Dialog
