@@ -1,5 +1,6 @@
 import test_tabs { wait }
 import ./player { aim_at, color_at, glance_at, hold_for, is_gray, is_he_at, start_playing }
+import ./saved_games { Walk }
 
 with test_tabs
 
@@ -78,7 +79,7 @@ test "the gaze is drawn bouncing off the pond for as long as the button is held"
 }
 
 test "the dotted line turns red when it would come back to him" {
-  tab = player.start_in_garden(5)
+  tab = player.start_from(Walk { garden: 5 })
   (y, is_dangerous) = each((542.0, true), (500.0, false))
   aim_at(tab, 1010, y)
   wait(100ms)
@@ -89,7 +90,7 @@ test "the dotted line turns red when it would come back to him" {
 
 test "a gate has a red padlock only where a gnome is awake" {
   (number, ground, is_locked) = each((3, 600.0, false), (4, 430.0, true))
-  tab = player.start_in_garden(number)
+  tab = player.start_from(Walk { garden: number })
   wait(300ms)
   expect (color_at(tab, 1195, ground - 40.0).g == 0x41) == is_locked
 }

@@ -1,5 +1,6 @@
 import test_tabs { BrowserTab, css, role, wait }
 import ./player { color_at, glance_at, go_around, hold_for, is_gray, start_playing, stones }
+import ./saved_games { Walk, save_walks, snail_sculpture }
 
 with test_tabs
 
@@ -42,7 +43,7 @@ test "playing again starts from nothing, and the next picture is of an empty law
 }
 
 test "the picture can be seen again after a reload" {
-  tab = player.start_in_garden(8, fields: `"sculptures": [{"garden": 0, "id": 4, "age": 5}]`)
+  tab = player.start_from(Walk { garden: 8, sculptures: [snail_sculpture] })
   go_around(tab)
   tab.reload()
   tab.click("See his last picture")
@@ -69,7 +70,7 @@ fn make(tab: BrowserTab, move: Move) {
 
 test "whatever is done short of arriving again, the last picture is kept" {
   set_time_limit(120s)
-  tab = player.start_in_garden(8, fields: `"flowers": [2], "self_portraits": 1`)
+  tab = player.start_from(Walk { garden: 8, flowers: [3], self_portraits: 1 })
   tab.set_frame_rate(4)
   go_around(tab)
   caption = tab.texts(css(".arrival div"))
@@ -82,7 +83,7 @@ test "whatever is done short of arriving again, the last picture is kept" {
 // It tries every button, so it doesn't matter which of them a screen puts under the player's thumb.
 test "nothing that's pressed in the first moments dismisses the picture" {
   set_time_limit(120s)
-  tab = player.start_in_garden(8)
+  tab = player.start_from(Walk { garden: 8 })
   go_around(tab)
   wait(each(0s, 1s))
   for box in tab.bounding_boxes(css("button")) {
@@ -94,7 +95,7 @@ test "nothing that's pressed in the first moments dismisses the picture" {
 
 test "looking at the last picture doesn't cost him a walk that's under way" {
   tab = test_tabs.open_tab("/")
-  tab.store(:local, "basilisk", `{"unfinished": {"garden": 2}, "finished": {"garden": 7}}`)
+  save_walks(tab, unfinished: Walk { garden: 3 }, finished: Walk { garden: 8 })
   tab.click("See his last picture")
   tab.click("Back to garden 3")
   expect tab.texts(css("h1")) == ["3 of 8 The Fountain Court"]

@@ -1,7 +1,8 @@
 // How many stones a press makes. In the Lily Pond, a leaf falls through his view of the snail from
 // 1.43 to 1.8 seconds in.
 import test_tabs { wait }
-import ./player { aim_at, glance_at, start_in_garden, stones, watch_snail_until }
+import ./player { aim_at, glance_at, start_from, stones, watch_snail_until }
+import ./saved_games { Walk }
 
 with test_tabs
 
@@ -24,7 +25,7 @@ test "a tap of S or ↓ petrifies only the snail" {
 
 test "a short press spares him too, even one that began while the game ran fast" {
   set_time_limit(120s)
-  tab = start_in_garden(5)
+  tab = start_from(Walk { garden: 5 })
   glance_at(tab, 1010, 542)
   wait(1700ms)
   expect stones(tab) == ["himself"]

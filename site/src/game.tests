@@ -1,8 +1,9 @@
 // Whole stretches of play, by the keys and the pointer alone.
 import test_tabs { BrowserTab, css, role, wait }
 import ./player {
-  aim_at, color_at, glance_at, hold_for, is_gray, is_he_at, start_in_garden, start_playing, stones,
+  aim_at, color_at, glance_at, hold_for, is_gray, is_he_at, start_from, start_playing, stones,
 }
+import ./saved_games { Walk }
 
 with test_tabs
 
@@ -30,7 +31,7 @@ test "he crosses the lily pond on two leaves, and picks the flower on his way" {
 
 test "an urn turns him to stone just once, though the button is held throughout" {
   set_time_limit(120s)
-  tab = start_in_garden(5)
+  tab = start_from(Walk { garden: 5 })
   aim_at(tab, 1010, 542)
   tab.pointer_down()
   hold_for(tab, "d", 1800ms)
@@ -43,7 +44,7 @@ test "an urn turns him to stone just once, though the button is held throughout"
 }
 
 test "a looking glass carries his gaze around a corner to a gnome" {
-  tab = start_in_garden(7)
+  tab = start_from(Walk { garden: 7 })
   hold_for(tab, "d", 1200ms)
   glance_at(tab, 135, 186)
   expect stones(tab) == []

@@ -1,6 +1,7 @@
 import test_tabs { BrowserTab, css, open_tab, role, wait }
 import ./player { go_around, is_he_at, open_gardens, open_map, records_of, start_playing }
 import ./rules/routes
+import ./saved_games { Best, Walk, save_records, save_walks, snail_sculpture }
 
 with test_tabs
 
@@ -33,7 +34,7 @@ test "going around two gardens opens the third, and the map leads back to the pa
 test "the party offers the map, which leads back to the picture" {
   set_time_limit(120s)
   tab = open_tab("/")
-  tab.store(:local, "basilisk", `{"finished": {"garden": 7, "self_portraits": 1}}`)
+  save_walks(tab, finished: Walk { garden: 8, self_portraits: 1 })
   tab.click("See his last picture")
   wait(2s)
   open_map(tab)
@@ -45,13 +46,12 @@ test "the party offers the map, which leads back to the picture" {
 test "after two visits, the map still leads back to the party, whose buttons wait again" {
   set_time_limit(120s)
   tab = player.open_small_tab()
-  save = `{"finished": {"garden": 7, "sculptures": [{"garden": 0, "id": 4, "age": 5}]}}`
-  tab.store(:local, "basilisk", save)
+  save_walks(tab, finished: Walk { garden: 8, sculptures: [snail_sculpture] })
   tab.click("See his last picture")
   caption = tab.texts(css(".arrival div"))
   wait(2s)
   player.visit(tab, "The Lily Pond")
-  player.cross(tab, routes.at_par[0])
+  player.cross(tab, routes.at_par(1))
   wait(2s)
   tab.click("Next garden")
   open_map(tab)
@@ -70,9 +70,11 @@ test "after two visits, the map still leads back to the party, whose buttons wai
 
 test "each garden shows its own records, and its own picture" {
   tab = open_tab("/")
-  bests =
-    `[[0, {"tenths": 123, "stones": 3}], [1, {"tenths": 70, "stones": 1, "has_flower": true}]]`
-  tab.store(:local, "basilisk-records", `{"furthest": 2, "bests": ` + bests + "}")
+  save_records(tab, open: 3, bests: [
+    (1, Best { tenths: 123, stones: 3 }),
+    (2, Best { tenths: 70, stones: 1, has_flower: true }),
+  ])
+
   open_map(tab)
   expect records_of(tab, 1) == ["12.3 s", "3 stones", "–"]
   expect records_of(tab, 2) == ["7.0 s", "1 stone", "Picked"]
@@ -95,7 +97,7 @@ test "each garden shows its own records, and its own picture" {
 test "the arrow keys go along the open gardens, and Enter visits one" {
   set_time_limit(120s)
   tab = open_tab("/")
-  tab.store(:local, "basilisk-records", `{"furthest": 2}`)
+  save_records(tab, open: 3)
   tab.press_in("Map", "enter")
   expect tab.is_focused("The Lily Pond") and tab.is_disabled("The Gnome's Grotto")
   for key in ["right", "down", "right"] { tab.press(key) }
@@ -171,8 +173,8 @@ test "the map fits a phone at its very fullest, and a finger chooses a garden by
   set_time_limit(120s)
   (width, height) = each((360, 640), (844, 390))
   tab = player.open_touch_tab(width, height)
-  bests = List.filled_by(8, i => "[{i}, " + `{"tenths": 9999, "stones": 99, "has_flower": true}]`)
-  tab.store(:local, "basilisk-records", `{"furthest": 6, "bests": [` + bests.join(", ") + "]}")
+  fullest = Best { tenths: 9999, stones: 99, has_flower: true }
+  save_records(tab, open: 7, bests: List.filled_by(8, i => (i + 1, fullest)))
   tab.tap("Map")
   tab.tap("The Lily Pond")
   tab.tap("Pause")

@@ -2,13 +2,14 @@
 import test_tabs { BrowserTab, css, open_tab, wait }
 import ./player { color_at, follow, glance_at, is_gray, moves_at, open_map, ring_at, stones, visit }
 import ./rules/routes { Route }
+import ./saved_games { Walk, save_records }
 
 with test_tabs
 
 fn visit_orchard() -> BrowserTab {
   tab = open_tab("/")
   tab.set_frame_rate(10)
-  tab.store(:local, "basilisk-records", `{"furthest": 4}`)
+  save_records(tab, open: 5)
   visit(tab, "The Urn Orchard")
   tab
 }
@@ -109,9 +110,9 @@ test "a restart wakes a gnome" {
 
 test "a gnome's time stands still while the walk waits" {
   set_time_limit(120s)
-  tab = player.start_in_garden(4)
+  tab = player.start_from(Walk { garden: 4 })
   tab.set_frame_rate(10)
-  follow(tab, routes.at_par[3].filter(step => step.0 <= 33), patience: 0)
+  follow(tab, routes.at_par(4).filter(step => step.0 <= 33), patience: 0)
   wait(4s)
   visit(tab, "The Lily Pond")
   wait(3s)

@@ -2,6 +2,7 @@
 import test_tabs { css, role, wait }
 import ./player { cross, follow, open_map, open_small_tab, records_of }
 import ./rules/routes { across_lily_pond }
+import ./saved_games { Best, Walk, save_records, save_walks }
 
 with test_tabs
 
@@ -35,7 +36,7 @@ test "a restarted garden's record is of its last try, and is announced while he 
 test "a crossing that beats nothing isn't announced" {
   set_time_limit(120s)
   tab = open_small_tab()
-  tab.store(:local, "basilisk-records", `{"bests": [[0, {"tenths": 50, "stones": 2}]]}`)
+  save_records(tab, bests: [(1, Best { tenths: 50, stones: 2 })])
   tab.click("Set off")
   wait(100ms)
   cross(tab, across_lily_pond(50, 2))
@@ -61,11 +62,11 @@ test "a visit shows its own hint, and not the news of the walk's record" {
 test "a record in the last garden is announced at the party" {
   set_time_limit(120s)
   tab = open_small_tab()
-  tab.store(:local, "basilisk", `{"unfinished": {"garden": 7}}`)
-  tab.store(:local, "basilisk-records", `{"bests": [[7, {"tenths": 1, "has_flower": true}]]}`)
+  save_walks(tab, unfinished: Walk { garden: 8 })
+  save_records(tab, bests: [(8, Best { tenths: 1, has_flower: true })])
   tab.click("Back to garden 8")
   wait(100ms)
-  cross(tab, routes.at_par[7])
+  cross(tab, routes.at_par(8))
   expect tab.has_text(css("h1"), "He made it")
   expect tab.is_visible("A new record for The Last Terrace: 4 stones")
 }

@@ -1,6 +1,8 @@
-// Steps and questions that the page tests share. Spots are given in a garden's units.
+// Steps and questions that the page tests share. Spots are given in a garden's units, and the first
+// garden is number 1.
 import test_tabs { BrowserTab, TestColor, css, open_blank_tab, open_tab, role, wait }
 import ./rules/routes { Route }
+import ./saved_games { Walk, save_walks }
 
 pub const garden = css("#garden")
 
@@ -30,12 +32,11 @@ pub fn start_playing() -> BrowserTab {
   tab
 }
 
-// Starts from a saved walk, whose other fields can be given as JSON. The first garden is number 1.
-pub fn start_in_garden(number: Int, fields: Str = `"ticks": 0`) -> BrowserTab {
+pub fn start_from(walk: Walk) -> BrowserTab {
   tab = open_tab("/")
   tab.set_frame_rate(20)
-  tab.store(:local, "basilisk", `{"unfinished": {"garden": ` + "{number - 1}, {fields}}}")
-  tab.click("Back to garden {number}")
+  save_walks(tab, unfinished: walk)
+  tab.click("Back to garden {walk.garden}")
   wait(100ms)
   tab
 }
@@ -138,7 +139,7 @@ pub fn cross(tab: BrowserTab, route: Route) {
 
 pub fn open_gardens(tab: BrowserTab) -> List<Text> { tab.texts(css(".plot:not(.shut) h2")) }
 
-// The time, stones and flower that the map shows for a garden. The first is number 1.
+// The time, stones and flower that the map shows for a garden.
 pub fn records_of(tab: BrowserTab, number: Int) -> List<Text> {
   tab.texts(css(".plot:nth-child({number}) .record"))
 }

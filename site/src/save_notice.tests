@@ -1,6 +1,7 @@
 import test_tabs { BrowserTab, css, open_tab, role, wait }
 import ./player { go_around, open_touch_tab }
 import ./rules/routes
+import ./saved_games { Walk, save_records, save_walks }
 
 with test_tabs
 
@@ -53,7 +54,7 @@ test "the notice leaves all of the pause menu's buttons clear, and the card's" {
   expect is_notice_clear_of(tab, css("dialog .stack button"), width, height)
   expect buttons_in_view(tab) == 4
   player.visit(tab, "The Lily Pond")
-  player.cross(tab, routes.at_par[0])
+  player.cross(tab, routes.at_par(1))
   wait(2s)
   expect is_notice_clear_of(tab, css("dialog .stack button"), width, height)
   expect buttons_in_view(tab) == 3
@@ -78,7 +79,7 @@ test "on every screen and in any window, the notice shows and covers no button" 
   set_time_limit(180s)
   tab = if each(true, false) { open_touch_tab(640, 480) } else { player.open_small_tab() }
   tab.set_frame_rate(10)
-  tab.store(:local, "basilisk", `{"unfinished": {"garden": 6}}`)
+  save_walks(tab, unfinished: Walk { garden: 7 })
   tab.set_storage_full(true)
   tab.click("Back to garden 7")
   go_around(tab)
@@ -93,7 +94,7 @@ test "on every screen and in any window, the notice shows and covers no button" 
   tab.resize(640, 480)
   tab.click("The Lily Pond")
   wait(100ms)
-  player.cross(tab, routes.at_par[0])
+  player.cross(tab, routes.at_par(1))
   expect_clear_in_every_window(tab, css("dialog button"))
 }
 
@@ -102,7 +103,7 @@ test "the title card has the notice too, clear of its buttons" {
   tab.set_storage_full(true)
 
   // The records that this earns can't be saved.
-  tab.store(:local, "basilisk", `{"unfinished": {"garden": 6}, "best_ticks": 62000}`)
+  save_walks(tab, unfinished: Walk { garden: 7 }, best_ticks: 62_000)
   expect_clear_in_every_window(tab, css("main button"))
 }
 
@@ -111,10 +112,11 @@ test "whatever can't be saved, the notice shows in play, and the garden and its 
   tab = open_touch_tab(390, 844)
 
   // The grotto has the longest hint. It's open already, so going around saves only the walk.
-  tab.store(:local, "basilisk-records", `{"furthest": 7}`)
+  save_records(tab, open: 8)
   is_walk = each(true, false)
-  tab.store(:local, "basilisk", `{"unfinished": {"garden": ` + if is_walk { "2}}" } else { "3}}" })
-  tab.click(if is_walk { "Back to garden 3" } else { "Back to garden 4" })
+  number = if is_walk { 3 } else { 4 }
+  save_walks(tab, unfinished: Walk { garden: number })
+  tab.click("Back to garden {number}")
   var widths = List<F64>()
   for (width, height) in windows {
     tab.resize(width, height)

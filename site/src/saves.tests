@@ -1,10 +1,10 @@
 import test_tabs { BrowserTab, css, open_blank_tab, open_tab, role, wait }
 import ./player {
-  cross, go_around, open_gardens, open_map, open_small_tab, records_of, start_in_garden,
-  start_playing, visit,
+  cross, go_around, open_gardens, open_map, open_small_tab, records_of, start_from, start_playing,
+  visit,
 }
-import ./rules/records { Best }
 import ./rules/routes { across_lily_pond }
+import ./saved_games { Best, Sculpture, Walk, save_records, save_walks }
 
 with test_tabs
 
@@ -23,7 +23,7 @@ test "a reload offers the garden that he had reached, with the clock where it wa
 test "a new walk replaces the saved one when he goes around a garden, and not when he restarts" {
   set_time_limit(120s)
   tab = open_small_tab()
-  tab.store(:local, "basilisk", `{"unfinished": {"garden": 6}, "keeps_records": true}`)
+  save_walks(tab, unfinished: Walk { garden: 7 })
   tab.click("Start afresh")
   tab.press("r")
   wait(600ms)
@@ -40,7 +40,7 @@ test "a new walk replaces the saved one when he goes around a garden, and not wh
 test "arriving forgets the walk, and keeps the better of two times" {
   (earlier, best) = each((6000, "0:30"), (18_000, "1:00"))
   tab = open_tab("/")
-  tab.store(:local, "basilisk", `{"unfinished": {"garden": 7}, "best_ticks": ` + "{earlier}}")
+  save_walks(tab, unfinished: Walk { garden: 8 }, best_ticks: earlier)
   tab.click("Back to garden 8")
   go_around(tab)
   tab.reload()
@@ -48,11 +48,8 @@ test "arriving forgets the walk, and keeps the better of two times" {
 }
 
 test "a saved walk brings its sculptures and flowers to the party" {
-  tab = start_in_garden(
-    8,
-    fields: `"flowers": [0, 4], "self_portraits": 2, "tumbles": 3, "sculptures": [`
-      + `{"garden": 3, "id": 2, "age": 5}, {"garden": 3, "id": 99, "age": 5}]`,
-  )
+  sculptures = [2, 99].map(id => Sculpture { garden: 4, id })
+  tab = start_from(Walk { garden: 8, flowers: [1, 5], self_portraits: 2, tumbles: 3, sculptures })
   expect tab.texts(css(".flowers")) == ["2 flowers"]
   go_around(tab)
   expect tab.texts(css("h1")) == ["He made it, 1:00 late, with 2 of 8 flowers and 3 tumbles."]
@@ -61,13 +58,13 @@ test "a saved walk brings its sculptures and flowers to the party" {
 
 test "a saved walk in a garden that doesn't exist is ignored" {
   tab = open_tab("/")
-  tab.store(:local, "basilisk", `{"unfinished": {"garden": 8}}`)
+  save_walks(tab, unfinished: Walk { garden: 9 })
   tab.reload()
   expect tab.is_visible("Set off")
 }
 
 test "he arrives and can play again, though the browser can't save" {
-  tab = start_in_garden(8)
+  tab = start_from(Walk { garden: 8 })
   tab.set_storage_full(true)
   go_around(tab)
   expect tab.is_visible("On show: nothing at all.") and tab.is_visible("Play again")
@@ -77,19 +74,24 @@ fn stored_records(tab: BrowserTab) -> Records {
   json.decode<Records>(tab.stored(:local, "basilisk-records") else return Records())
 }
 
-// How many gardens are open, and which have their flowers. The first is number 1.
+fn stored_best(tab: BrowserTab, garden: Int) -> Best {
+  best = stored_records(tab).best(garden - 1)
+  Best { tenths: best.tenths, stones: best.stones, has_flower: best.has_flower }
+}
+
+// How many gardens are open, and which have their flowers.
 fn earned(tab: BrowserTab) -> (Int, List<Int>) {
-  stored = stored_records(tab)
-  flowers = [1, 2, 3, 4, 5, 6, 7, 8].filter(number => stored.best(number - 1).has_flower)
-  (stored.furthest + 1, flowers)
+  flowers = [1, 2, 3, 4, 5, 6, 7, 8].filter(number => stored_best(tab, number).has_flower)
+  (stored_records(tab).furthest + 1, flowers)
 }
 
 test "going around opens gardens, and sets no record" {
   tab = start_playing()
   go_around(tab, gardens: 2)
-  expect earned(tab) == (3, []) and stored_records(tab).best(0) == Best {}
+  expect earned(tab) == (3, []) and stored_best(tab, 1) == Best {}
 }
 
+// The saves from before the map are written out as they were, with their gardens counted from 0.
 test "an earlier save opens the gardens that it reached, earns its flowers, and is left as it is" {
   (save, open, flowers) = each<(Str, Int, List<Int>)>(
     (`{"unfinished": {"garden": 4, "flowers": [0, 2]}}`, 5, [1, 3]),
@@ -103,6 +105,21 @@ test "an earlier save opens the gardens that it reached, earns its flowers, and 
   expect earned(tab) == (open, flowers) and tab.stored(:local, "basilisk") == save
 }
 
+test "an earlier save keeps its walk, its picture and its best time" {
+  save = `{"unfinished": {"garden": 6, "ticks": 24000, "flowers": [0, 4]}, "best_ticks": 62000, `
+    + `"finished": {"garden": 7, "ticks": 70000, "flowers": [2], "self_portraits": 2, `
+    + `"tumbles": 3, "sculptures": [{"garden": 3, "id": 2, "age": 5}]}}`
+
+  tab = open_tab("/")
+  tab.store(:local, "basilisk", save)
+  expect tab.is_visible("At his most punctual, he was 5:10 late.")
+  tab.click("See his last picture")
+  expect tab.texts(css("h1")) == ["He made it, 5:50 late, with 1 of 8 flowers and 3 tumbles."]
+  expect tab.is_visible("On show: 1 gnome, a self-portrait.")
+  tab.click("Back to garden 7")
+  expect tab.texts(css(".tally span")) == ["2 flowers", "2:00 late"]
+}
+
 test "what an earlier save earned outlasts it, even if the page never heard of that save" {
   tab = start_playing()
   save = `{"unfinished": {"garden": 4, "flowers": [2]}}`
@@ -114,8 +131,7 @@ test "what an earlier save earned outlasts it, even if the page never heard of t
 
 test "a flower that's picked in a garden that he then goes around earns nothing" {
   tab = open_tab("/")
-  save = `{"unfinished": {"garden": 6, "flowers": [6]}, "keeps_records": true}`
-  tab.store(:local, "basilisk", save)
+  save_walks(tab, unfinished: Walk { garden: 7, flowers: [7] })
   tab.click("Back to garden 7")
   for _ in 0..2 {
     go_around(tab)
@@ -131,7 +147,7 @@ test "a flower that he picks and then takes around the garden is the walk's, and
   tab = open_small_tab()
   tab.click("Set off")
   wait(100ms)
-  player.follow(tab, routes.at_par[0], patience: 8)
+  player.follow(tab, routes.at_par(1), patience: 8)
   go_around(tab)
   tab.reload()
   tab.click("Back to garden 2")
@@ -192,11 +208,10 @@ test "a record that another tab has set is kept and isn't beaten, though this ta
   set_time_limit(120s)
   tab = open_small_tab()
   visit(tab, "The Lily Pond")
-  other = `{"furthest": 5, "bests": [[0, {"tenths": 40, "stones": 4}]]}`
-  tab.store(:local, "basilisk-records", other, is_heard: false)
+  save_records(tab, open: 6, bests: [(1, Best { tenths: 40, stones: 4 })], is_heard: false)
   cross(tab, across_lily_pond(50, 2))
   expect tab.texts(css(".visit-card div:has(> .badge) dt")) == ["Stones"]
-  expect stored_records(tab).best(0) == Best { tenths: 40, stones: 2 } and earned(tab) == (6, [])
+  expect stored_best(tab, 1) == Best { tenths: 40, stones: 2 } and earned(tab) == (6, [])
 }
 
 test "records last for as long as the page, though the browser can't save" {

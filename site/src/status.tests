@@ -1,6 +1,7 @@
 import test_tabs { BrowserTab, css, wait }
 import ./player { glance_at, go_around, start_playing, stones }
 import ./rules/gardens
+import ./saved_games { Walk, save_walks }
 
 with test_tabs
 
@@ -42,8 +43,12 @@ fn expect_bar_to_fit(tab: BrowserTab, width: Int, height: Int) {
 
 // Goes back to a walk that has six flowers and is 100 minutes late, or else begins a visit.
 fn enter_garden(tab: BrowserTab, number: Int, is_visit: Bool) {
-  walk = `"ticks": 1200000, "flowers": [0, 1, 2, 3, 4, 5]`
-  tab.store(:local, "basilisk", `{"unfinished": {"garden": ` + "{number - 1}, {walk}}}")
+  save_walks(tab, unfinished: Walk {
+    garden: number,
+    ticks: 1_200_000,
+    flowers: [1, 2, 3, 4, 5, 6],
+  })
+
   tab.reload()
   if is_visit {
     player.visit(tab, gardens.all[number - 1].name)

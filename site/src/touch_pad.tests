@@ -6,6 +6,7 @@ import ./rules/gardens
 import ./rules/geometry { point }
 import ./rules/routes
 import ./rules/world { World }
+import ./saved_games { Walk, save_walks }
 
 with test_tabs
 
@@ -228,7 +229,7 @@ test "he glances where a finger is lifted and nowhere else, whatever another fin
 test "the status bar fits any upright phone, at its very longest" {
   set_time_limit(120s)
   tab = start_on_touch_screen(390, 800)
-  tab.store(:local, "basilisk", `{"unfinished": {"garden": 6, "ticks": 1200000}}`)
+  save_walks(tab, unfinished: Walk { garden: 7, ticks: 1_200_000 })
   tab.reload()
   tab.tap("Back to garden 7")
   for width in 320..=440 by 5 {
@@ -252,7 +253,7 @@ test "on a phone, a visit's card fits, and no tap at the arrow buttons ever dism
   tab = player.open_touch_tab(width, height)
   player.visit(tab, "The Lily Pond")
   arrows = tab.bounding_boxes(css(".touch-pad button"))
-  player.cross(tab, routes.at_par[0])
+  player.cross(tab, routes.at_par(1))
   wait(2s)
   card = tab.bounding_box(css(".visit-card"))
   expect not tab.overflows_horizontally(css("html, .visit-card, .visit-card dl div"))

@@ -2,6 +2,7 @@
 import test_tabs { BrowserTab, css, role, wait }
 import ./player { cross, glance_at, hold_for, open_map, open_small_tab, records_of, stones, visit }
 import ./rules/routes { across_lily_pond }
+import ./saved_games { save_records }
 
 with test_tabs
 
@@ -55,8 +56,9 @@ test "three visits set the Lily Pond's records one by one, and save no walk" {
 test "the card's rosettes are for this try, whatever the records are" {
   set_time_limit(120s)
   tab = open_small_tab()
-  best = `{"tenths": 40, "stones": 2, "has_flower": true}`
-  tab.store(:local, "basilisk-records", `{"furthest": 1, "bests": [[0, ` + best + "]]}")
+  save_records(tab, open: 2, bests: [
+    (1, saved_games.Best { tenths: 40, stones: 2, has_flower: true }),
+  ])
   visit(tab, "The Lily Pond")
   cross(tab, across_lily_pond(55, 2, picks_flower: true))
   expect results(tab) == ["5.5 s", "2 stones", "Picked"] and records_named(tab) == []
@@ -72,7 +74,7 @@ test "the card's rosettes are for this try, whatever the records are" {
 test "a try's time and stones run on through a statue and a tumble, until it's restarted" {
   set_time_limit(120s)
   tab = open_small_tab()
-  tab.store(:local, "basilisk-records", `{"furthest": 4}`)
+  save_records(tab, open: 5)
   visit(tab, "The Urn Orchard")
   tab.press("r")
   wait(1100ms)
@@ -154,12 +156,13 @@ test "nothing that's pressed in the first moments dismisses the card" {
 
 test "every garden's pars can be met with the keys and the pointer" {
   set_time_limit(180s)
-  garden = each(0..8)
+  number = each(1..=8)
+  garden = gardens.all[number - 1]
   tab = open_small_tab()
-  tab.store(:local, "basilisk-records", `{"furthest": 7}`)
-  visit(tab, gardens.all[garden].name)
-  cross(tab, routes.at_par[garden])
-  expect results(tab)[1] == stones_text(gardens.all[garden].par.stones)
+  save_records(tab, open: 8)
+  visit(tab, garden.name)
+  cross(tab, routes.at_par(number))
+  expect results(tab)[1] == stones_text(garden.par.stones)
   for prize in ["the time", "the stones"] {
     expect tab.is_visible(role(:img, "A rosette for {prize}"))
   }
@@ -168,10 +171,12 @@ test "every garden's pars can be met with the keys and the pointer" {
 test "a visit to the last garden ends at its card, however he hurries, and not at the party" {
   set_time_limit(120s)
   tab = open_small_tab()
+
+  // This is an earlier game's save, whose text would change if it were so much as saved again.
   save = `{"finished": {"garden": 7, "ticks": 62000, "self_portraits": 1}, "best_ticks": 62000}`
   tab.store(:local, "basilisk", save)
   visit(tab, "The Last Terrace")
-  player.follow(tab, routes.at_par[7])
+  player.follow(tab, routes.at_par(8))
   for _ in 0..20 {
     tab.key_repeat("right")
     tab.press("space")

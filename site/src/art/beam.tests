@@ -1,13 +1,14 @@
 // Plays the same ticks on the page and by the rules, and looks for the rules' gaze on the canvas.
 import test_tabs { BrowserTab, wait }
-import ../player { color_at, scale_of, start_in_garden }
+import ../player { color_at, scale_of, start_from }
 import ../rules/basilisk
 import ../rules/gaze { Leg }
 import ../rules/geometry { Ray, point, rect }
 import ../rules/journey { Journey }
 import ../rules/play { Moves }
 import ../rules/presses { Presses }
-import ../rules/progress { GardenNumber, Progress }
+import ../rules/progress { Progress }
+import ../saved_games { Walk }
 
 test "a path goes from its start by the end of each leg, and the last may leave the garden" {
   pond = gaze.Obstacle { shape: :pane(point(0, 40), point(50, 40)), role: :mirror(0) }
@@ -59,21 +60,21 @@ fn spots_on(leg: Leg, world: World) -> List<Point> {
 
 // Each has a garden, for how many frames he runs to the right, a spot to look at, and the number of
 // legs.
-const glances: List<(GardenNumber, Int, Point, Int)> = [
-  (1, 0, point(1020, 600), 1),
-  (3, 16, point(620, 650), 2),
-  (4, 0, point(870, 115), 2),
-  (5, 0, point(620, 620), 2),
-  (6, 24, point(465, 165), 2),
-  (7, 0, point(900, 100), 1),
+const glances: List<(Int, Int, Point, Int)> = [
+  (2, 0, point(1020, 600), 1),
+  (4, 16, point(620, 650), 2),
+  (5, 0, point(870, 115), 2),
+  (6, 0, point(620, 620), 2),
+  (7, 24, point(465, 165), 2),
+  (8, 0, point(900, 100), 1),
 ]
 
 test "the blaze is painted along each leg of the gaze, by a pond, an urn or a glass"
     with test_tabs {
   set_time_limit(120s)
   (garden, frames, spot, legs) = glances[each(0..6)]
-  tab = start_in_garden(garden + 1)
-  var walk = Journey(Progress { garden }), presses = Presses()
+  tab = start_from(Walk { garden })
+  var walk = Journey(Progress { garden: garden - 1 }), presses = Presses()
 
   // The pointer can only be on a whole pixel.
   scale = scale_of(tab, player.garden)

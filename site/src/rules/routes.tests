@@ -27,9 +27,12 @@ pub fn across_lily_pond(tenths: Int, stones: Int, picks_flower: Bool = false) ->
   route
 }
 
-// A route for each garden that meets both of its pars. He glances only with something under him, at
-// least 0.4 seconds apart, and stands for half a second before he aims by a mirror.
-pub const at_par: List<Route> = [
+// A route that meets both of a garden's pars. He glances only with something under him, at least
+// 0.4 seconds apart, and stands for half a second before he aims by a mirror. The first garden is
+// number 1.
+pub fn at_par(garden: Int) -> Route { par_routes[garden - 1] }
+
+const par_routes: List<Route> = [
   [(5, :go(:right)), (9, :glance(501, 480)), (14, :spring), (19, :glance(778, 383)), (21, :spring)],
   [
     (4, :go(:right)), (8, :glance(636, 487)), (12, :glance(493, 586)), (12, :spring),
