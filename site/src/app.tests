@@ -1,22 +1,22 @@
 import test_tabs { wait }
-import ./player { aim_at, color_at, glance_at, hold_for, is_gray, is_he_at, start_playing }
+import ./player { aim_at, color_at, glance_at, hold_for, is_gray, is_he_at, start_walk }
 import ./saved_games { Walk }
 
 with test_tabs
 
 test "the first garden has a blue sky" {
-  sky = color_at(start_playing(), 1100, 20)
+  sky = color_at(start_walk(), 1100, 20)
   expect sky.b > sky.g > sky.r
 }
 
 test "the first garden has a pond between two banks of earth" {
-  tab = start_playing()
+  tab = start_walk()
   colors = [300.0, 640.0, 1000.0].map(x => color_at(tab, x, 660))
   expect colors.map(color => color.b > color.r) == [false, true, false]
 }
 
 test "the basilisk waits on the first bank, and runs by either set of keys" {
-  tab = start_playing()
+  tab = start_walk()
   expect is_he_at(tab, 190, 590)
   hold_for(tab, "d", 500ms)
   wait(200ms)
@@ -27,21 +27,21 @@ test "the basilisk waits on the first bank, and runs by either set of keys" {
 }
 
 test "a tap of Space between two frames still makes him spring" {
-  tab = start_playing()
+  tab = start_walk()
   tab.press("space")
   wait(400ms)
   expect is_he_at(tab, 190, 461)
 }
 
 test "W and ↑ make him spring too" {
-  tab = start_playing()
+  tab = start_walk()
   tab.press(each("w", "up"))
   wait(400ms)
   expect is_he_at(tab, 190, 461)
 }
 
 test "if both directions are held, the later one wins until it's let go" {
-  tab = start_playing()
+  tab = start_walk()
   tab.key_down("d")
   wait(500ms)
   tab.key_down("a")
@@ -55,7 +55,7 @@ test "if both directions are held, the later one wins until it's let go" {
 }
 
 test "a click turns the snail gray, and pointing at it doesn't" {
-  tab = start_playing()
+  tab = start_walk()
   wait(1s)
   aim_at(tab, 960, 573)
   wait(200ms)
@@ -65,7 +65,7 @@ test "a click turns the snail gray, and pointing at it doesn't" {
 }
 
 test "the gaze is drawn bouncing off the pond for as long as the button is held" {
-  tab = start_playing()
+  tab = start_walk()
 
   // It drops 98 on its way to the water, so it has risen 49 when it has gone half as far again.
   aim_at(tab, 640, 630)
@@ -79,7 +79,7 @@ test "the gaze is drawn bouncing off the pond for as long as the button is held"
 }
 
 test "the dotted line turns red when it would come back to him" {
-  tab = player.start_from(Walk { garden: 5 })
+  tab = start_walk(from: Walk { garden: 5 })
   (y, is_dangerous) = each((542.0, true), (500.0, false))
   aim_at(tab, 1010, y)
   wait(100ms)
@@ -90,7 +90,7 @@ test "the dotted line turns red when it would come back to him" {
 
 test "a gate has a red padlock only where a gnome is awake" {
   (number, ground, is_locked) = each((3, 600.0, false), (4, 430.0, true))
-  tab = player.start_from(Walk { garden: number })
+  tab = start_walk(from: Walk { garden: number })
   wait(300ms)
   expect (color_at(tab, 1195, ground - 40.0).g == 0x41) == is_locked
 }

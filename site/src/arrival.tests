@@ -1,12 +1,12 @@
 import test_tabs { BrowserTab, css, role, wait }
-import ./player { color_at, glance_at, go_around, hold_for, is_gray, start_playing, stones }
+import ./player { color_at, glance_at, go_around, hold_for, is_gray, open_game, start_walk }
 import ./saved_games { Walk, save_walks, snail_sculpture }
 
 with test_tabs
 
 test "the picture and its caption show what he petrified, and the picture can be saved" {
   set_time_limit(120s)
-  tab = start_playing()
+  tab = start_walk()
   wait(1200ms)
   glance_at(tab, 960, 573)
   hold_for(tab, "d", 1300ms)
@@ -29,7 +29,7 @@ test "the picture and its caption show what he petrified, and the picture can be
 
 test "playing again starts from nothing, and the next picture is of an empty lawn" {
   set_time_limit(120s)
-  tab = start_playing()
+  tab = start_walk()
   wait(1200ms)
   glance_at(tab, 960, 573)
   go_around(tab, gardens: 8)
@@ -43,7 +43,7 @@ test "playing again starts from nothing, and the next picture is of an empty law
 }
 
 test "the picture can be seen again after a reload" {
-  tab = player.start_from(Walk { garden: 8, sculptures: [snail_sculpture] })
+  tab = start_walk(from: Walk { garden: 8, sculptures: [snail_sculpture] })
   go_around(tab)
   tab.reload()
   tab.click("See his last picture")
@@ -70,7 +70,7 @@ fn make(tab: BrowserTab, move: Move) {
 
 test "whatever is done short of arriving again, the last picture is kept" {
   set_time_limit(120s)
-  tab = player.start_from(Walk { garden: 8, flowers: [3], self_portraits: 1 })
+  tab = start_walk(from: Walk { garden: 8, flowers: [3], self_portraits: 1 })
   tab.set_frame_rate(4)
   go_around(tab)
   caption = tab.texts(css(".arrival div"))
@@ -83,7 +83,7 @@ test "whatever is done short of arriving again, the last picture is kept" {
 // It tries every button, so it doesn't matter which of them a screen puts under the player's thumb.
 test "nothing that's pressed in the first moments dismisses the picture" {
   set_time_limit(120s)
-  tab = player.start_from(Walk { garden: 8 })
+  tab = start_walk(from: Walk { garden: 8 })
   go_around(tab)
   wait(each(0s, 1s))
   for box in tab.bounding_boxes(css("button")) {
@@ -94,7 +94,7 @@ test "nothing that's pressed in the first moments dismisses the picture" {
 }
 
 test "looking at the last picture doesn't cost him a walk that's under way" {
-  tab = test_tabs.open_tab("/")
+  tab = open_game()
   save_walks(tab, unfinished: Walk { garden: 3 }, finished: Walk { garden: 8 })
   tab.click("See his last picture")
   tab.click("Back to garden 3")

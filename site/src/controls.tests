@@ -1,7 +1,7 @@
 // How many stones a press makes. In the Lily Pond, a leaf falls through his view of the snail from
 // 1.43 to 1.8 seconds in.
 import test_tabs { wait }
-import ./player { aim_at, glance_at, start_from, stones, watch_snail_until }
+import ./player { aim_at, glance_at, is_he_at, start_walk, stones, watch_snail_until }
 import ./saved_games { Walk }
 
 with test_tabs
@@ -25,7 +25,7 @@ test "a tap of S or ↓ petrifies only the snail" {
 
 test "a short press spares him too, even one that began while the game ran fast" {
   set_time_limit(120s)
-  tab = start_from(Walk { garden: 5 })
+  tab = start_walk(from: Walk { garden: 5 })
   glance_at(tab, 1010, 542)
   wait(1700ms)
   expect stones(tab) == ["himself"]
@@ -88,7 +88,7 @@ test "a key that's pressed with Ctrl or Alt does nothing" {
   tab = watch_snail_until(500ms)
   for keys in ["ctrl+space", "ctrl+s", "alt+down", "ctrl+m"] { tab.press(keys) }
   wait(400ms)
-  expect player.is_he_at(tab, 190, 590) and stones(tab) == []
+  expect is_he_at(tab, 190, 590) and stones(tab) == []
   expect tab.is_visible("Turn the sound off")
   tab.press("s")
   wait(100ms)

@@ -1,8 +1,6 @@
 // Whole stretches of play, by the keys and the pointer alone.
 import test_tabs { BrowserTab, css, role, wait }
-import ./player {
-  aim_at, color_at, glance_at, hold_for, is_gray, is_he_at, start_from, start_playing, stones,
-}
+import ./player { aim_at, color_at, glance_at, hold_for, is_gray, is_he_at, start_walk, stones }
 import ./saved_games { Walk }
 
 with test_tabs
@@ -15,7 +13,7 @@ fn spring_right(tab: BrowserTab, time: Duration) {
 
 test "he crosses the lily pond on two leaves, and picks the flower on his way" {
   set_time_limit(120s)
-  tab = start_playing()
+  tab = start_walk()
   hold_for(tab, "d", 700ms)
   wait(200ms)
   glance_at(tab, 505, 480)
@@ -31,7 +29,7 @@ test "he crosses the lily pond on two leaves, and picks the flower on his way" {
 
 test "an urn turns him to stone just once, though the button is held throughout" {
   set_time_limit(120s)
-  tab = start_from(Walk { garden: 5 })
+  tab = start_walk(from: Walk { garden: 5 })
   aim_at(tab, 1010, 542)
   tab.pointer_down()
   hold_for(tab, "d", 1800ms)
@@ -44,7 +42,7 @@ test "an urn turns him to stone just once, though the button is held throughout"
 }
 
 test "a looking glass carries his gaze around a corner to a gnome" {
-  tab = start_from(Walk { garden: 7 })
+  tab = start_walk(from: Walk { garden: 7 })
   hold_for(tab, "d", 1200ms)
   glance_at(tab, 135, 186)
   expect stones(tab) == []
@@ -56,5 +54,5 @@ test "a looking glass carries his gaze around a corner to a gnome" {
 
 test "random clicks and keys never break the page" {
   set_time_limit(120s)
-  start_playing().run_random_steps(30)
+  start_walk().run_random_steps(30)
 }

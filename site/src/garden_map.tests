@@ -1,12 +1,15 @@
-import test_tabs { BrowserTab, css, open_tab, role, wait }
-import ./player { go_around, is_he_at, open_gardens, open_map, records_of, start_playing }
+import test_tabs { TestColor, css, in_row, role, wait }
+import ./player {
+  color_at, cross, go_around, is_gray, is_he_at, open_game, open_gardens, open_map, records_of,
+  small_window, start_walk, touch_screen, visit,
+}
 import ./rules/routes
 import ./saved_games { Best, Walk, save_records, save_walks, snail_sculpture }
 
 with test_tabs
 
 test "with nothing saved, only the Lily Pond is open, and there are no records" {
-  tab = open_tab("/")
+  tab = open_game()
   open_map(tab)
   expect tab.texts(css(".map h2")) == gardens.all.map(garden => garden.name)
   expect open_gardens(tab) == ["The Lily Pond"] and tab.count(role(:img, "Shut")) == 7
@@ -19,7 +22,7 @@ test "with nothing saved, only the Lily Pond is open, and there are no records" 
 
 test "going around two gardens opens the third, and the map leads back to the paused walk" {
   set_time_limit(120s)
-  tab = start_playing()
+  tab = start_walk()
   go_around(tab, gardens: 2)
   open_map(tab)
   expect open_gardens(tab) == ["The Lily Pond", "The Butterfly Terrace", "The Fountain Court"]
@@ -33,7 +36,7 @@ test "going around two gardens opens the third, and the map leads back to the pa
 
 test "the party offers the map, which leads back to the picture" {
   set_time_limit(120s)
-  tab = open_tab("/")
+  tab = open_game()
   save_walks(tab, finished: Walk { garden: 8, self_portraits: 1 })
   tab.click("See his last picture")
   wait(2s)
@@ -45,13 +48,13 @@ test "the party offers the map, which leads back to the picture" {
 
 test "after two visits, the map still leads back to the party, whose buttons wait again" {
   set_time_limit(120s)
-  tab = player.open_small_tab()
+  tab = open_game(small_window)
   save_walks(tab, finished: Walk { garden: 8, sculptures: [snail_sculpture] })
   tab.click("See his last picture")
   caption = tab.texts(css(".arrival div"))
   wait(2s)
-  player.visit(tab, "The Lily Pond")
-  player.cross(tab, routes.at_par(1))
+  visit(tab, "The Lily Pond")
+  cross(tab, routes.at_par(1))
   wait(2s)
   tab.click("Next garden")
   open_map(tab)
@@ -60,7 +63,7 @@ test "after two visits, the map still leads back to the party, whose buttons wai
 
   tab.click("Back to the party")
   expect tab.texts(css(".arrival div")) == caption and tab.is_visible("On show: 1 snail.")
-  expect player.is_gray(player.color_at(tab, 633, 391, canvas: css("#picture")))
+  expect is_gray(color_at(tab, 633, 391, canvas: css("#picture")))
   expect tab.is_enabled("Save the picture")
   wait(1900ms)
   expect tab.is_disabled("Map") and tab.is_disabled("Play again")
@@ -69,7 +72,7 @@ test "after two visits, the map still leads back to the party, whose buttons wai
 }
 
 test "each garden shows its own records, and its own picture" {
-  tab = open_tab("/")
+  tab = open_game()
   save_records(tab, open: 3, bests: [
     (1, Best { tenths: 123, stones: 3 }),
     (2, Best { tenths: 70, stones: 1, has_flower: true }),
@@ -81,14 +84,12 @@ test "each garden shows its own records, and its own picture" {
   expect records_of(tab, 3) == ["–", "–", "–"]
   expect tab.is_visible("2 of 24 rosettes") and tab.count(css(".rosette")) == 2
   for prize in ["the stones", "the flower"] {
-    expect tab.is_visible(
-      test_tabs.in_row("The Butterfly Terrace", role(:img, "A rosette for {prize}"))
-    )
+    expect tab.is_visible(in_row("The Butterfly Terrace", role(:img, "A rosette for {prize}")))
   }
 
   // The first has a pond where the second has brambles.
   colors = [1, 2].map(number => {
-    player.color_at(tab, 640, 665, canvas: css(".plot:nth-child({number}) canvas"))
+    color_at(tab, 640, 665, canvas: css(".plot:nth-child({number}) canvas"))
   })
 
   expect colors.map(color => color.b > 150) == [true, false]
@@ -96,7 +97,7 @@ test "each garden shows its own records, and its own picture" {
 
 test "the arrow keys go along the open gardens, and Enter visits one" {
   set_time_limit(120s)
-  tab = open_tab("/")
+  tab = open_game()
   save_records(tab, open: 3)
   tab.press_in("Map", "enter")
   expect tab.is_focused("The Lily Pond") and tab.is_disabled("The Gnome's Grotto")
@@ -109,7 +110,7 @@ test "the arrow keys go along the open gardens, and Enter visits one" {
 
 test "the focus begins on the garden that he's in, and Space visits the one that has it" {
   set_time_limit(120s)
-  tab = start_playing()
+  tab = start_walk()
   go_around(tab, gardens: 2)
   open_map(tab)
   expect tab.is_focused("The Fountain Court")
@@ -123,7 +124,7 @@ test "the focus begins on the garden that he's in, and Space visits the one that
 
 test "an Enter that's held goes no further than the map, or than the pause menu on the way back" {
   set_time_limit(120s)
-  tab = start_playing()
+  tab = start_walk()
   tab.click("Pause")
   for (button, next) in [("Map", "Back to the walk"), ("Back to the walk", "Carry on")] {
     tab.focus(button)
@@ -136,8 +137,8 @@ test "an Enter that's held goes no further than the map, or than the pause menu 
 
 test "the map leads back to a paused visit, or out of it" {
   set_time_limit(120s)
-  tab = player.open_small_tab()
-  player.visit(tab, "The Lily Pond")
+  tab = open_game(small_window)
+  visit(tab, "The Lily Pond")
   wait(1s)
   time = tab.texts(role(:timer))
   open_map(tab)
@@ -150,11 +151,11 @@ test "the map leads back to a paused visit, or out of it" {
   expect tab.texts(css(".map nav button")) == ["Back to the title"]
 }
 
-fn is_gravel(color: test_tabs.TestColor) -> Bool { color.r > 200 and color.r > color.g > color.b }
+fn is_gravel(color: TestColor) -> Bool { color.r > 200 and color.r > color.g > color.b }
 
 test "the path runs under every garden to the party, however the window is resized" {
   set_time_limit(120s)
-  tab = open_tab("/")
+  tab = open_game()
   open_map(tab)
   for (width, height) in [(1280, 800), (360, 640), (844, 390), (1024, 1366)] {
     tab.resize(width, height)
@@ -172,7 +173,7 @@ test "the path runs under every garden to the party, however the window is resiz
 test "the map fits a phone at its very fullest, and a finger chooses a garden by its picture" {
   set_time_limit(120s)
   (width, height) = each((360, 640), (844, 390))
-  tab = player.open_touch_tab(width, height)
+  tab = open_game(touch_screen(width, height))
   fullest = Best { tenths: 9999, stones: 99, has_flower: true }
   save_records(tab, open: 7, bests: List.filled_by(8, i => (i + 1, fullest)))
   tab.tap("Map")

@@ -1,18 +1,15 @@
 // How long a gnome stays stone, by the keys and the pointer alone.
-import test_tabs { BrowserTab, css, open_tab, wait }
-import ./player { color_at, follow, glance_at, is_gray, moves_at, open_map, ring_at, stones, visit }
+import test_tabs { BrowserTab, css, wait }
+import ./player {
+  Device, color_at, follow, glance_at, hold_for, is_gray, moves_at, open_game, open_map, ring_at,
+  start_walk, stones, visit, watch_snail_until,
+}
 import ./rules/routes { Route }
 import ./saved_games { Walk, save_records }
 
 with test_tabs
 
-fn visit_orchard() -> BrowserTab {
-  tab = open_tab("/")
-  tab.set_frame_rate(10)
-  save_records(tab, open: 5)
-  visit(tab, "The Urn Orchard")
-  tab
-}
+const slow_desktop = Device { frame_rate: 10 }
 
 // He crosses on one apple, and this returns at the glance that catches the gnome, 2.7 seconds
 // later.
@@ -22,7 +19,9 @@ fn catch_orchard_gnome() -> BrowserTab {
     (36, :glance(919, 161)),
   ]
 
-  tab = visit_orchard()
+  tab = open_game(slow_desktop)
+  save_records(tab, open: 5)
+  visit(tab, "The Urn Orchard")
   follow(tab, route, patience: 0)
   tab
 }
@@ -66,7 +65,7 @@ test "he gets through the gate if he sets off seven seconds after the glance, bu
   (delay, expected) = each<(Duration, List<Text>)>((7s, ["2 stones"]), (9s, []))
   tab = catch_orchard_gnome()
   wait(delay)
-  player.hold_for(tab, "right", 2500ms)
+  hold_for(tab, "right", 2500ms)
   expect tab.texts(css(".visit-card dl div:nth-child(2) .result")) == expected
 }
 
@@ -110,8 +109,7 @@ test "a restart wakes a gnome" {
 
 test "a gnome's time stands still while the walk waits" {
   set_time_limit(120s)
-  tab = player.start_from(Walk { garden: 4 })
-  tab.set_frame_rate(10)
+  tab = start_walk(slow_desktop, from: Walk { garden: 4 })
   follow(tab, routes.at_par(4).filter(step => step.0 <= 33), patience: 0)
   wait(4s)
   visit(tab, "The Lily Pond")
@@ -127,7 +125,7 @@ test "a gnome's time stands still while the walk waits" {
 
 test "a snail is still stone for six seconds" {
   set_time_limit(120s)
-  tab = player.watch_snail_until(500ms)
+  tab = watch_snail_until(500ms)
   glance_at(tab, 960, 573)
   wait(5750ms)
   expect stones(tab) == ["snail"]
@@ -137,7 +135,9 @@ test "a snail is still stone for six seconds" {
 
 test "while the gnome is awake, his own reflection still costs him six seconds" {
   set_time_limit(120s)
-  tab = visit_orchard()
+  tab = open_game(slow_desktop)
+  save_records(tab, open: 5)
+  visit(tab, "The Urn Orchard")
   wait(1s)
   expect tally(tab) == ["0 stones", "0.5 s"]
   glance_at(tab, 1010, 542)

@@ -1,11 +1,14 @@
-import test_tabs { css, open_tab, role, wait }
+import test_tabs { css, role, wait }
 import ./commands
-import ./player { go_around, hold_for, is_he_at, start_playing }
+import ./player {
+  Device, glance_at, go_around, hold_for, is_he_at, open_game, small_window, start_walk, stones,
+  touch_screen, visit,
+}
 
 with test_tabs
 
 test "the clock stands still while the game is paused" {
-  tab = start_playing()
+  tab = start_walk()
   wait(1500ms)
   tab.press("escape")
   wait(2s)
@@ -16,7 +19,7 @@ test "the clock stands still while the game is paused" {
 }
 
 test "leaving the tab pauses the game, and lets go of a key that was held" {
-  tab = start_playing()
+  tab = start_walk()
   tab.key_down("d")
   tab.hide()
   tab.show()
@@ -26,7 +29,7 @@ test "leaving the tab pauses the game, and lets go of a key that was held" {
 }
 
 test "Space springs, and doesn't press the Pause button that has the focus" {
-  tab = start_playing()
+  tab = start_walk()
   tab.click("Pause")
   tab.click("Carry on")
   tab.press("space")
@@ -35,7 +38,7 @@ test "Space springs, and doesn't press the Pause button that has the focus" {
 }
 
 test "R puts him back at the start" {
-  tab = start_playing()
+  tab = start_walk()
   hold_for(tab, "d", 500ms)
   tab.press("r")
   wait(100ms)
@@ -43,7 +46,7 @@ test "R puts him back at the start" {
 }
 
 test "going around a garden leads to the next, a minute later" {
-  tab = start_playing()
+  tab = start_walk()
   go_around(tab)
   expect tab.texts(css("h1")) == ["2 of 8 The Butterfly Terrace"]
   expect tab.has_text(css(".hint"), "Build a staircase.")
@@ -52,7 +55,7 @@ test "going around a garden leads to the next, a minute later" {
 }
 
 test "the game stays paused while Esc is held" {
-  tab = start_playing()
+  tab = start_walk()
   tab.key_down("escape")
   tab.key_repeat("escape")
   tab.key_up("escape")
@@ -62,13 +65,13 @@ test "the game stays paused while Esc is held" {
 test "a command's key acts once however long it's held, in play or in the pause menu" {
   set_time_limit(120s)
   key = commands.all[each(0..commands.all.size)].keys
-  tab = start_playing()
+  tab = start_walk()
   if each(false, true) { tab.click("Pause") }
   tab.key_down(key)
 
   // A second restart would wake this stone.
   wait(600ms)
-  if not tab.is_visible("Catching his breath") { player.glance_at(tab, 960, 573) }
+  if not tab.is_visible("Catching his breath") { glance_at(tab, 960, 573) }
   before = tab.screen()
   for _ in 0..3 {
     tab.key_repeat(key)
@@ -77,7 +80,7 @@ test "a command's key acts once however long it's held, in play or in the pause 
 }
 
 test "letting go of a Space that was held from before doesn't end a pause, and a new press does" {
-  tab = start_playing()
+  tab = start_walk()
   tab.key_down("space")
   tab.click("Pause")
   for _ in 0..5 { tab.key_repeat("space") }
@@ -92,7 +95,7 @@ test "letting go of a Space that was held from before doesn't end a pause, and a
 test "no key that's down when the pause menu opens does anything there" {
   set_time_limit(180s)
   key = each("space", "enter", "escape", "tab", "down", "end", "r", "m", "d")
-  tab = start_playing()
+  tab = start_walk()
 
   // The menu is taller than this, so a key could scroll it.
   tab.resize(640, 480)
@@ -113,7 +116,7 @@ test "no key that's down when the pause menu opens does anything there" {
 test "no key that's held from before a pause ends it by way of the map" {
   set_time_limit(120s)
   key = each("space", "enter", "escape")
-  tab = start_playing()
+  tab = start_walk()
   tab.key_down(key)
   if not tab.is_visible("Catching his breath") { tab.click("Pause") }
   tab.click("Map")
@@ -131,8 +134,7 @@ test "no key that's held from before a pause ends it by way of the map" {
 test "no click or touch that's begun when the pause menu opens ends the pause" {
   set_time_limit(180s)
   (is_finger, spot) = (each(true, false), each("Carry on", "#garden", ".hint", "html"))
-  tab = player.open_touch_tab(844, 390)
-  tab.click("Set off")
+  tab = start_walk(touch_screen(844, 390))
   tab.click("Pause")
   box = tab.bounding_box(if spot == "Carry on" { spot } else { css(spot) })
   tab.click("Carry on")
@@ -154,13 +156,13 @@ test "no click or touch that's begun when the pause menu opens ends the pause" {
 }
 
 test "once a pause is over, a finger can tap the status bar's buttons again" {
-  tab = player.open_touch_tab(390, 664)
+  tab = open_game(touch_screen(390, 664))
   for button in ["Set off", "Pause", "Carry on", "Turn the sound off", "Pause"] { tab.tap(button) }
   expect tab.is_visible("Turn the sound on") and tab.is_visible("Catching his breath")
 }
 
 test "M turns the sound off in the pause menu, once however long it's held, and he's no later" {
-  tab = start_playing()
+  tab = start_walk()
   tab.click("Pause")
   tab.key_down("m")
   for _ in 0..5 { tab.key_repeat("m") }
@@ -175,15 +177,15 @@ test "M turns the sound off in the pause menu, once however long it's held, and 
 
 test "R in the pause menu restarts a visit" {
   set_time_limit(120s)
-  tab = player.open_small_tab()
-  player.visit(tab, "The Lily Pond")
+  tab = open_game(small_window)
+  visit(tab, "The Lily Pond")
   tab.press("r")
   wait(5s)
-  player.glance_at(tab, 1038, 573)
+  glance_at(tab, 1038, 573)
   tab.click("Pause")
-  expect player.stones(tab) == ["snail"]
+  expect stones(tab) == ["snail"]
   tab.press("r")
-  expect not tab.is_visible("Catching his breath") and player.stones(tab) == []
+  expect not tab.is_visible("Catching his breath") and stones(tab) == []
   expect tab.texts(css(".tally span")) == ["0 stones", "0.0 s"]
 }
 
@@ -199,12 +201,10 @@ test "each key that the pause menu lists does just what its button does, whereve
   leaves_buttons = each(false, true)
   var screens = List<Text>()
   for uses_key in [false, true] {
-    tab = open_tab("/", browser: "{uses_key}")
-    tab.set_frame_rate(10)
-    tab.click("Set off")
-    wait(1200ms)
-    player.glance_at(tab, 960, 573)
-    expect player.stones(tab) == ["snail"]
+    tab = start_walk(Device { frame_rate: 10, browser: "{uses_key}" })
+    wait(1100ms)
+    glance_at(tab, 960, 573)
+    expect stones(tab) == ["snail"]
 
     // The sound's button is behind the menu.
     if not uses_key and command.id == :mute { tab.click(button_for(command.id)) }

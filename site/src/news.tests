@@ -1,8 +1,8 @@
 // Records that are set on a walk.
 import test_tabs { css, role, wait }
-import ./player { cross, follow, open_map, open_small_tab, records_of }
+import ./player { cross, follow, open_map, records_of, small_window, start_walk, stones, visit }
 import ./rules/routes { across_lily_pond }
-import ./saved_games { Best, Walk, save_records, save_walks }
+import ./saved_games { Best, Walk, save_records }
 
 with test_tabs
 
@@ -10,14 +10,12 @@ const news = css(".news")
 
 test "a restarted garden's record is of its last try, and is announced while he plays on" {
   set_time_limit(180s)
-  tab = open_small_tab()
-  tab.click("Set off")
-  wait(100ms)
+  tab = start_walk(small_window)
 
   // This stops short of the last dash to the gate.
   dawdle = across_lily_pond(200, 5)
   follow(tab, dawdle[..dawdle.size - 1].list(), patience: 140)
-  expect tab.texts(role(:timer)) == ["0:20 late"] and player.stones(tab) == []
+  expect tab.texts(role(:timer)) == ["0:20 late"] and stones(tab) == []
 
   cross(tab, across_lily_pond(110, 2))
   expect tab.texts(news) == ["New records for The Lily Pond: 11.0 s, 2 stones"]
@@ -35,22 +33,18 @@ test "a restarted garden's record is of its last try, and is announced while he 
 
 test "a crossing that beats nothing isn't announced" {
   set_time_limit(120s)
-  tab = open_small_tab()
+  tab = start_walk(small_window)
   save_records(tab, bests: [(1, Best { tenths: 50, stones: 2 })])
-  tab.click("Set off")
-  wait(100ms)
   cross(tab, across_lily_pond(50, 2))
   expect tab.texts(css("h1")) == ["2 of 8 The Butterfly Terrace"] and not tab.is_visible(news)
 }
 
 test "a visit shows its own hint, and not the news of the walk's record" {
   set_time_limit(120s)
-  tab = open_small_tab()
-  tab.click("Set off")
-  wait(100ms)
+  tab = start_walk(small_window)
   cross(tab, across_lily_pond(50, 2))
   expect tab.texts(news) == ["New records for The Lily Pond: 5.0 s, 2 stones"]
-  player.visit(tab, "The Lily Pond")
+  visit(tab, "The Lily Pond")
   expect tab.has_text(css(".hint"), "Point at a falling leaf") and tab.count(news) == 0
 
   // The news hadn't just run out.
@@ -61,11 +55,8 @@ test "a visit shows its own hint, and not the news of the walk's record" {
 
 test "a record in the last garden is announced at the party" {
   set_time_limit(120s)
-  tab = open_small_tab()
-  save_walks(tab, unfinished: Walk { garden: 8 })
-  save_records(tab, bests: [(8, Best { tenths: 1, has_flower: true })])
-  tab.click("Back to garden 8")
-  wait(100ms)
+  tab = start_walk(small_window, from: Walk { garden: 8 })
+  save_records(tab, open: 8, bests: [(8, Best { tenths: 1, has_flower: true })])
   cross(tab, routes.at_par(8))
   expect tab.has_text(css("h1"), "He made it")
   expect tab.is_visible("A new record for The Last Terrace: 4 stones")

@@ -1,42 +1,45 @@
 // Steps and questions that the page tests share. Spots are given in a garden's units, and the first
 // garden is number 1.
-import test_tabs { BrowserTab, TestColor, css, open_blank_tab, open_tab, role, wait }
+import test_tabs { BrowserTab, TestColor, css, open_blank_tab, role, wait }
 import ./rules/routes { Route }
 import ./saved_games { Walk, save_walks }
 
 pub const garden = css("#garden")
 
-// A small window with a frame each tenth of a second, in which a whole crossing is quick to play.
-pub fn open_small_tab() -> BrowserTab {
-  tab = open_tab("/")
-  tab.resize(640, 480)
-  tab.set_frame_rate(10)
-  tab
+// Tabs share their storage, unless their devices name different browsers.
+pub data Device {
+  width: Int = 1280,
+  height: Int = 800,
+  has_touch: Bool = false,
+  pixel_ratio: F64 = 1.0,
+  frame_rate: Int = 20,
+  browser: Text = "tab",
 }
 
-pub fn open_touch_tab(width: Int, height: Int) -> BrowserTab {
-  tab = open_blank_tab()
-  tab.add_touch_screen()
-  tab.resize(width, height)
+// With a frame each tenth of a second, a whole crossing is quick to play.
+pub const small_window = Device { width: 640, height: 480, frame_rate: 10 }
+
+// It's as sharp as a real one, without which his bow tie is too small to find.
+pub const phone = Device { width: 390, height: 664, has_touch: true, pixel_ratio: 2.0 }
+
+pub fn touch_screen(width: Int, height: Int) -> Device { Device { width, height, has_touch: true } }
+
+// A test begins either here, at the title card, or with `start_walk`.
+pub fn open_game(device: Device = Device {}) -> BrowserTab {
+  tab = open_blank_tab(browser: device.browser)
+  if device.has_touch { tab.add_touch_screen() }
+  tab.resize(device.width, device.height, pixel_ratio: device.pixel_ratio)
   tab.visit("/")
-  tab.set_frame_rate(20)
+  tab.set_frame_rate(device.frame_rate)
   tab
 }
 
-pub fn start_playing() -> BrowserTab {
-  tab = open_tab("/")
-  tab.set_frame_rate(20)
-  wait(100ms)
-  tab.click("Set off")
-  wait(100ms)
-  tab
-}
-
-pub fn start_from(walk: Walk) -> BrowserTab {
-  tab = open_tab("/")
-  tab.set_frame_rate(20)
-  save_walks(tab, unfinished: walk)
-  tab.click("Back to garden {walk.garden}")
+// Sets off, or goes back to a saved walk, and plays its first tenth of a second.
+pub fn start_walk(device: Device = Device {}, from: Walk? = none) -> BrowserTab {
+  tab = open_game(device)
+  if from is not none { save_walks(tab, unfinished: from) }
+  button = if from is some(walk) { "Back to garden {walk.garden}" } else { "Set off" }
+  if device.has_touch { tab.tap(button) } else { tab.click(button) }
   wait(100ms)
   tab
 }
@@ -55,7 +58,7 @@ pub fn aim_at(tab: BrowserTab, x: F64, y: F64) {
 
 // Points at the Lily Pond's snail until the garden has been played for this long.
 pub fn watch_snail_until(time: Duration) -> BrowserTab {
-  tab = start_playing()
+  tab = start_walk()
   aim_at(tab, 960, 573)
   wait(time - 100ms)
   tab

@@ -1,5 +1,5 @@
-import test_tabs { BrowserTab, css, open_tab, role, wait }
-import ./player { go_around, open_touch_tab }
+import test_tabs { BrowserTab, css, role, wait }
+import ./player { Device, cross, go_around, open_game, small_window, touch_screen, visit }
 import ./rules/routes
 import ./saved_games { Walk, save_records, save_walks }
 
@@ -37,7 +37,7 @@ fn walk_without_storage(tab: BrowserTab) {
 
 test "on an upright phone, the notice that the game can't be saved leaves the arrows clear" {
   (width, height) = each((390, 844), (360, 640))
-  tab = open_touch_tab(width, height)
+  tab = open_game(touch_screen(width, height))
   walk_without_storage(tab)
   expect is_notice_clear_of(tab, css(".touch-pad button, #garden"), width, height)
   for arrow in ["Slither left", "Slither right", "Spring"] { tab.tap(arrow) }
@@ -46,15 +46,13 @@ test "on an upright phone, the notice that the game can't be saved leaves the ar
 test "the notice leaves all of the pause menu's buttons clear, and the card's" {
   set_time_limit(120s)
   (width, height, has_touch) = each((1280, 720, false), (844, 390, false), (844, 390, true))
-  tab = if has_touch { open_touch_tab(width, height) } else { open_tab("/") }
-  tab.resize(width, height)
-  tab.set_frame_rate(10)
+  tab = open_game(Device { width, height, has_touch, frame_rate: 10 })
   walk_without_storage(tab)
   tab.click("Pause")
   expect is_notice_clear_of(tab, css("dialog .stack button"), width, height)
   expect buttons_in_view(tab) == 4
-  player.visit(tab, "The Lily Pond")
-  player.cross(tab, routes.at_par(1))
+  visit(tab, "The Lily Pond")
+  cross(tab, routes.at_par(1))
   wait(2s)
   expect is_notice_clear_of(tab, css("dialog .stack button"), width, height)
   expect buttons_in_view(tab) == 3
@@ -77,8 +75,7 @@ fn expect_clear_in_every_window(tab: BrowserTab, others: Str) {
 
 test "on every screen and in any window, the notice shows and covers no button" {
   set_time_limit(180s)
-  tab = if each(true, false) { open_touch_tab(640, 480) } else { player.open_small_tab() }
-  tab.set_frame_rate(10)
+  tab = open_game(Device { ..small_window, has_touch: each(true, false) })
   save_walks(tab, unfinished: Walk { garden: 7 })
   tab.set_storage_full(true)
   tab.click("Back to garden 7")
@@ -94,12 +91,12 @@ test "on every screen and in any window, the notice shows and covers no button" 
   tab.resize(640, 480)
   tab.click("The Lily Pond")
   wait(100ms)
-  player.cross(tab, routes.at_par(1))
+  cross(tab, routes.at_par(1))
   expect_clear_in_every_window(tab, css("dialog button"))
 }
 
 test "the title card has the notice too, clear of its buttons" {
-  tab = open_touch_tab(390, 844)
+  tab = open_game(touch_screen(390, 844))
   tab.set_storage_full(true)
 
   // The records that this earns can't be saved.
@@ -109,7 +106,7 @@ test "the title card has the notice too, clear of its buttons" {
 
 test "whatever can't be saved, the notice shows in play, and the garden and its hint keep their room" {
   set_time_limit(120s)
-  tab = open_touch_tab(390, 844)
+  tab = open_game(touch_screen(390, 844))
 
   // The grotto has the longest hint. It's open already, so going around saves only the walk.
   save_records(tab, open: 8)
@@ -137,7 +134,7 @@ test "whatever can't be saved, the notice shows in play, and the garden and its 
 
 test "the notice reads as a sentence, and stays until what it's about has been saved" {
   set_time_limit(120s)
-  tab = player.open_small_tab()
+  tab = open_game(small_window)
   walk_without_storage(tab)
   wait(10s)
   expect tab.texts(notice) == ["The game couldn't be saved on this device."]

@@ -1,6 +1,6 @@
-import test_tabs { BrowserTab, css, open_blank_tab, open_tab, role, wait }
+import test_tabs { BrowserTab, css, open_blank_tab, role, wait }
 import ./player {
-  cross, go_around, open_gardens, open_map, open_small_tab, records_of, start_from, start_playing,
+  cross, follow, go_around, open_game, open_gardens, open_map, records_of, small_window, start_walk,
   visit,
 }
 import ./rules/routes { across_lily_pond }
@@ -9,7 +9,7 @@ import ./saved_games { Best, Sculpture, Walk, save_records, save_walks }
 with test_tabs
 
 test "a reload offers the garden that he had reached, with the clock where it was" {
-  tab = start_playing()
+  tab = start_walk()
   go_around(tab, gardens: 2)
   tab.reload()
   tab.click("Back to garden 3")
@@ -22,7 +22,7 @@ test "a reload offers the garden that he had reached, with the clock where it wa
 
 test "a new walk replaces the saved one when he goes around a garden, and not when he restarts" {
   set_time_limit(120s)
-  tab = open_small_tab()
+  tab = open_game(small_window)
   save_walks(tab, unfinished: Walk { garden: 7 })
   tab.click("Start afresh")
   tab.press("r")
@@ -39,7 +39,7 @@ test "a new walk replaces the saved one when he goes around a garden, and not wh
 
 test "arriving forgets the walk, and keeps the better of two times" {
   (earlier, best) = each((6000, "0:30"), (18_000, "1:00"))
-  tab = open_tab("/")
+  tab = open_game()
   save_walks(tab, unfinished: Walk { garden: 8 }, best_ticks: earlier)
   tab.click("Back to garden 8")
   go_around(tab)
@@ -49,7 +49,14 @@ test "arriving forgets the walk, and keeps the better of two times" {
 
 test "a saved walk brings its sculptures and flowers to the party" {
   sculptures = [2, 99].map(id => Sculpture { garden: 4, id })
-  tab = start_from(Walk { garden: 8, flowers: [1, 5], self_portraits: 2, tumbles: 3, sculptures })
+  tab = start_walk(from: Walk {
+    garden: 8,
+    flowers: [1, 5],
+    self_portraits: 2,
+    tumbles: 3,
+    sculptures,
+  })
+
   expect tab.texts(css(".flowers")) == ["2 flowers"]
   go_around(tab)
   expect tab.texts(css("h1")) == ["He made it, 1:00 late, with 2 of 8 flowers and 3 tumbles."]
@@ -57,14 +64,14 @@ test "a saved walk brings its sculptures and flowers to the party" {
 }
 
 test "a saved walk in a garden that doesn't exist is ignored" {
-  tab = open_tab("/")
+  tab = open_game()
   save_walks(tab, unfinished: Walk { garden: 9 })
   tab.reload()
   expect tab.is_visible("Set off")
 }
 
 test "he arrives and can play again, though the browser can't save" {
-  tab = start_from(Walk { garden: 8 })
+  tab = start_walk(from: Walk { garden: 8 })
   tab.set_storage_full(true)
   go_around(tab)
   expect tab.is_visible("On show: nothing at all.") and tab.is_visible("Play again")
@@ -86,7 +93,7 @@ fn earned(tab: BrowserTab) -> (Int, List<Int>) {
 }
 
 test "going around opens gardens, and sets no record" {
-  tab = start_playing()
+  tab = start_walk()
   go_around(tab, gardens: 2)
   expect earned(tab) == (3, []) and stored_best(tab, 1) == Best {}
 }
@@ -110,7 +117,7 @@ test "an earlier save keeps its walk, its picture and its best time" {
     + `"finished": {"garden": 7, "ticks": 70000, "flowers": [2], "self_portraits": 2, `
     + `"tumbles": 3, "sculptures": [{"garden": 3, "id": 2, "age": 5}]}}`
 
-  tab = open_tab("/")
+  tab = open_game()
   tab.store(:local, "basilisk", save)
   expect tab.is_visible("At his most punctual, he was 5:10 late.")
   tab.click("See his last picture")
@@ -121,7 +128,7 @@ test "an earlier save keeps its walk, its picture and its best time" {
 }
 
 test "what an earlier save earned outlasts it, even if the page never heard of that save" {
-  tab = start_playing()
+  tab = start_walk()
   save = `{"unfinished": {"garden": 4, "flowers": [2]}}`
   tab.store(:local, "basilisk", save, is_heard: each(true, false))
   go_around(tab)
@@ -130,9 +137,7 @@ test "what an earlier save earned outlasts it, even if the page never heard of t
 }
 
 test "a flower that's picked in a garden that he then goes around earns nothing" {
-  tab = open_tab("/")
-  save_walks(tab, unfinished: Walk { garden: 7, flowers: [7] })
-  tab.click("Back to garden 7")
+  tab = start_walk(from: Walk { garden: 7, flowers: [7] })
   for _ in 0..2 {
     go_around(tab)
     expect earned(tab) == (8, [])
@@ -144,10 +149,8 @@ test "a flower that's picked in a garden that he then goes around earns nothing"
 
 test "a flower that he picks and then takes around the garden is the walk's, and no record" {
   set_time_limit(120s)
-  tab = open_small_tab()
-  tab.click("Set off")
-  wait(100ms)
-  player.follow(tab, routes.at_par(1), patience: 8)
+  tab = start_walk(small_window)
+  follow(tab, routes.at_par(1), patience: 8)
   go_around(tab)
   tab.reload()
   tab.click("Back to garden 2")
@@ -156,8 +159,7 @@ test "a flower that he picks and then takes around the garden is the walk's, and
 
 test "open gardens outlast a reload and a new walk" {
   set_time_limit(120s)
-  tab = open_small_tab()
-  tab.click("Set off")
+  tab = start_walk(small_window)
   go_around(tab, gardens: 2)
   tab.reload()
   tab.click("Start afresh")
@@ -169,7 +171,7 @@ test "open gardens outlast a reload and a new walk" {
 
 test "an earlier save's rosettes outlast that walk and the next" {
   set_time_limit(120s)
-  tab = open_small_tab()
+  tab = open_game(small_window)
   tab.store(:local, "basilisk", `{"unfinished": {"garden": 4, "flowers": [0, 2]}}`)
   tab.reload()
   open_map(tab)
@@ -190,7 +192,7 @@ test "an earlier save's rosettes outlast that walk and the next" {
 
 test "two tabs each keep the other's records" {
   set_time_limit(180s)
-  tabs = [open_small_tab(), open_small_tab()]
+  tabs = [open_game(small_window), open_game(small_window)]
   for (tab, tenths, stones) in [(tabs[0], 100, 4), (tabs[1], 140, 2)] {
     visit(tab, "The Lily Pond")
     cross(tab, across_lily_pond(tenths, stones))
@@ -206,7 +208,7 @@ test "two tabs each keep the other's records" {
 
 test "a record that another tab has set is kept and isn't beaten, though this tab never heard of it" {
   set_time_limit(120s)
-  tab = open_small_tab()
+  tab = open_game(small_window)
   visit(tab, "The Lily Pond")
   save_records(tab, open: 6, bests: [(1, Best { tenths: 40, stones: 4 })], is_heard: false)
   cross(tab, across_lily_pond(50, 2))
@@ -216,7 +218,7 @@ test "a record that another tab has set is kept and isn't beaten, though this ta
 
 test "records last for as long as the page, though the browser can't save" {
   set_time_limit(120s)
-  tab = open_small_tab()
+  tab = open_game(small_window)
   tab.set_storage_full(true)
   for route in [across_lily_pond(55, 3), across_lily_pond(60, 2)] {
     visit(tab, "The Lily Pond")

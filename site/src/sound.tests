@@ -1,8 +1,8 @@
 import test_tabs
-import ./player { start_playing }
+import ./player { start_walk }
 
 test "M turns the sound off, and it stays off after a reload" with test_tabs {
-  tab = start_playing()
+  tab = start_walk()
   tab.press("m")
   tab.reload()
   tab.click("Set off")

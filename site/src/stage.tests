@@ -1,6 +1,6 @@
 // What the blaze shows, frame by frame.
 import test_tabs { wait }
-import ./player { aim_at, color_at, start_from, stones, watch_snail_until }
+import ./player { aim_at, color_at, start_walk, stones, watch_snail_until }
 import ./saved_games { Walk }
 
 with test_tabs
@@ -34,7 +34,7 @@ test "a blaze that keeps to its stone still comes from his eye when he springs" 
 
 test "the glance that caught him lingers in red, while the apples fall through it" {
   set_time_limit(120s)
-  tab = start_from(Walk { garden: 5 })
+  tab = start_walk(from: Walk { garden: 5 })
 
   // These are on the edge of the beam, before the first apple and at the urn's belly.
   spots = [300.0, 930.0]

@@ -1,13 +1,16 @@
 import test_tabs { BrowserTab, css, wait }
-import ./player { glance_at, go_around, start_playing, stones }
+import ./player {
+  Device, color_at, glance_at, go_around, is_gray, small_window, start_walk, stones, touch_screen,
+  visit,
+}
 import ./rules/gardens
-import ./saved_games { Walk, save_walks }
+import ./saved_games { Walk }
 
 with test_tabs
 
 test "the bar lists the three newest stones, until each wakes" {
   set_time_limit(120s)
-  tab = start_playing()
+  tab = start_walk()
   go_around(tab)
   tab.press("r")
   wait(600ms)
@@ -15,9 +18,9 @@ test "the bar lists the three newest stones, until each wakes" {
   // These are where the four butterflies are, at 0.2 seconds apart.
   for (x, y) in [(475.0, 611.0), (637.0, 488.0), (793.0, 368.0)] { glance_at(tab, x, y) }
   expect stones(tab) == ["butterfly", "butterfly", "butterfly"]
-  expect player.is_gray(player.color_at(tab, 500, 601))
+  expect is_gray(color_at(tab, 500, 601))
   glance_at(tab, 721, 248)
-  expect stones(tab).size == 3 and not player.is_gray(player.color_at(tab, 500, 601))
+  expect stones(tab).size == 3 and not is_gray(color_at(tab, 500, 601))
   wait(5500ms)
   expect stones(tab).size == 2
   wait(400ms)
@@ -41,27 +44,25 @@ fn expect_bar_to_fit(tab: BrowserTab, width: Int, height: Int) {
   expect parts[8].width >= F64(min(width - 16, (height - around) * 16 / 9))
 }
 
-// Goes back to a walk that has six flowers and is 100 minutes late, or else begins a visit.
-fn enter_garden(tab: BrowserTab, number: Int, is_visit: Bool) {
-  save_walks(tab, unfinished: Walk {
-    garden: number,
-    ticks: 1_200_000,
-    flowers: [1, 2, 3, 4, 5, 6],
-  })
-
-  tab.reload()
-  if is_visit {
-    player.visit(tab, gardens.all[number - 1].name)
-  } else {
-    tab.click("Back to garden {number}")
+// These sizes are on both sides of each change of style.
+fn expect_bar_to_fit_in_every_style(tab: BrowserTab) {
+  for width in [640, 680, 740, 741, 820, 900, 901, 960, 1280, 2560] {
+    for height in [280, 360, 480, 620, 621, 720, 1440] {
+      if height < width { expect_bar_to_fit(tab, width, height) }
+    }
   }
+}
+
+// It has six flowers and is 100 minutes late, which makes for a long tally.
+fn long_walk_to(garden: Int) -> Walk {
+  Walk { garden, ticks: 1_200_000, flowers: [1, 2, 3, 4, 5, 6] }
 }
 
 test "on a sideways phone, the bar says where he is, and whether it's a visit" {
   set_time_limit(120s)
   (is_visit, start) = each((true, "A visit to"), (false, "7 of 8"))
-  tab = player.open_touch_tab(640, 280)
-  enter_garden(tab, 7, is_visit)
+  tab = start_walk(touch_screen(640, 280), from: long_walk_to(7))
+  if is_visit { visit(tab, "The Looking-Glass Walk") }
   for (width, height) in [(640, 280), (640, 360), (667, 331), (780, 280), (844, 390)] {
     expect_bar_to_fit(tab, width, height)
     expect tab.texts(css("h1")) == ["{start} The Looking-Glass Walk"]
@@ -71,17 +72,13 @@ test "on a sideways phone, the bar says where he is, and whether it's a visit" {
 test "the whole bar fits any sideways screen from 640 by 280 up, in every garden" {
   set_time_limit(180s)
   (is_visit, has_touch) = (each(true, false), each(true, false))
-  tab = if has_touch { player.open_touch_tab(640, 280) } else { player.open_small_tab() }
   for number in 1..=gardens.all.size {
-    enter_garden(tab, number, is_visit)
+    tab = start_walk(Device { ..small_window, has_touch }, from: long_walk_to(number))
+    if is_visit { visit(tab, gardens.all[number - 1].name) }
     for (width, height) in [(640, 280), (901, 621)] { expect_bar_to_fit(tab, width, height) }
-  }
 
-  // The seventh has the longest name. These are on both sides of each change of style.
-  enter_garden(tab, 7, is_visit)
-  for width in [640, 680, 740, 741, 820, 900, 901, 960, 1280, 2560] {
-    for height in [280, 360, 480, 620, 621, 720, 1440] {
-      if height < width { expect_bar_to_fit(tab, width, height) }
-    }
+    // The seventh has the longest name.
+    if number == 7 { expect_bar_to_fit_in_every_style(tab) }
+    tab.close()
   }
 }

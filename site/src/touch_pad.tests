@@ -1,33 +1,22 @@
 import random
-import test_tabs { BrowserTab, css, wait }
-import ./player { garden, is_he_at, scale_of, stones }
+import test_tabs { css, wait }
+import ./player {
+  Device, aim_at, cross, garden, go_around, is_he_at, open_game, phone, scale_of, start_walk,
+  stones, touch_screen, visit,
+}
 import ./rules/basilisk { Stride, Wish }
 import ./rules/gardens
 import ./rules/geometry { point }
 import ./rules/routes
 import ./rules/world { World }
-import ./saved_games { Walk, save_walks }
+import ./saved_games { Walk }
 
 with test_tabs
 
-fn start_on_touch_screen(width: Int, height: Int) -> BrowserTab {
-  tab = player.open_touch_tab(width, height)
-  tab.tap("Set off")
-  wait(100ms)
-  tab
-}
-
-// Its screen is as sharp as a real phone's, without which his bow tie is too small to find.
-fn start_on_phone() -> BrowserTab {
-  tab = player.open_touch_tab(390, 664)
-  tab.resize(390, 664, pixel_ratio: 2.0)
-  tab.tap("Set off")
-  wait(100ms)
-  tab
-}
+const tablet = touch_screen(1280, 800)
 
 test "one finger runs while another aims, and he glances only when that's lifted" {
-  tab = start_on_touch_screen(1280, 800)
+  tab = start_walk(tablet)
   scale = scale_of(tab, garden)
 
   // This lifts the finger between two leaves, either of which would fall into the glance.
@@ -43,7 +32,7 @@ test "one finger runs while another aims, and he glances only when that's lifted
 }
 
 test "a lifted finger petrifies only the snail, however long it was down" {
-  tab = start_on_touch_screen(1280, 800)
+  tab = start_walk(tablet)
   scale = scale_of(tab, garden)
   tab.finger_down(garden, 960.0 * scale, 573.0 * scale)
   wait(1250ms)
@@ -53,7 +42,7 @@ test "a lifted finger petrifies only the snail, however long it was down" {
 }
 
 test "a touch that's interrupted stops him, and petrifies nothing" {
-  tab = start_on_touch_screen(1280, 800)
+  tab = start_walk(tablet)
   scale = scale_of(tab, garden)
   tab.finger_down("Slither right", 30, 30)
   tab.finger_down(garden, 960.0 * scale, 573.0 * scale, finger: 2)
@@ -65,7 +54,7 @@ test "a touch that's interrupted stops him, and petrifies nothing" {
 
 test "a thumb that slides from → onto ← turns him round, and back again, until it's lifted" {
   set_time_limit(120s)
-  tab = start_on_phone()
+  tab = start_walk(phone)
   tab.finger_down("Slither right", 32, 32)
   wait(500ms)
   tab.finger_move("Slither left", 32, 32)
@@ -82,7 +71,7 @@ test "a thumb that slides from → onto ← turns him round, and back again, unt
 }
 
 test "a thumb that drifts from → onto the snail keeps him going, and doesn't glance" {
-  tab = start_on_phone()
+  tab = start_walk(phone)
   scale = scale_of(tab, garden)
   tab.finger_down("Slither right", 32, 32)
   tab.finger_move(garden, 960.0 * scale, 573.0 * scale)
@@ -93,7 +82,7 @@ test "a thumb that drifts from → onto the snail keeps him going, and doesn't g
 }
 
 test "a finger that slides from the sky onto → doesn't move him" {
-  tab = start_on_phone()
+  tab = start_walk(phone)
   tab.finger_down(garden, 30, 30)
   tab.finger_move("Slither right", 32, 32)
   wait(500ms)
@@ -101,7 +90,7 @@ test "a finger that slides from the sky onto → doesn't move him" {
 }
 
 test "a thumb that's held through a pause has to come down again, though it slides" {
-  tab = start_on_phone()
+  tab = start_walk(phone)
   tab.finger_down("Slither right", 32, 32)
   tab.press("escape")
   tab.press("escape")
@@ -120,8 +109,7 @@ table Place | target: Str     | stride: Stride {
 test "however two fingers land, slide and lift, he goes by the arrow that was last taken" {
   set_time_limit(180s)
   var dice = random.new(each(1, 2))
-  tab = start_on_phone()
-  tab.set_frame_rate(10)
+  tab = start_walk(Device { ..phone, frame_rate: 10 })
   var model = World(gardens.all[0]), down = Map<Int, Place>()
 
   // The fingers that are steering, and their arrows. The latest is last.
@@ -158,7 +146,7 @@ test "however two fingers land, slide and lift, he goes by the arrow that was la
     if stride == :right and model.him.position.x > 310.0 { continue }
 
     // He looks up, so that his chin doesn't hide his bow tie.
-    player.aim_at(tab, 640, 100)
+    aim_at(tab, 640, 100)
     wait(200ms)
     for _ in 0..40 { model.step(Wish { stride }) }
     expect is_he_at(tab, model.him.position.x, 590)
@@ -167,7 +155,7 @@ test "however two fingers land, slide and lift, he goes by the arrow that was la
 
 test "the garden and its hint fit a phone that's held either way" {
   (width, height) = each((390, 800), (844, 390), (360, 640))
-  tab = start_on_touch_screen(width, height)
+  tab = start_walk(touch_screen(width, height))
   hint = tab.bounding_box(css(".hint"))
   expect not tab.overflows_horizontally(css("html")) and hint.y + hint.height <= F64(height)
 }
@@ -175,8 +163,8 @@ test "the garden and its hint fit a phone that's held either way" {
 test "the grotto's hint tells of the gnome's ten seconds, and fits a phone too" {
   set_time_limit(120s)
   (width, height) = each((390, 800), (844, 390), (360, 640))
-  tab = start_on_touch_screen(width, height)
-  player.go_around(tab, gardens: 3)
+  tab = start_walk(touch_screen(width, height))
+  go_around(tab, gardens: 3)
   expect tab.has_text(css(".hint"), "to make him stone for ten seconds.")
   hint = tab.bounding_box(css(".hint"))
   expect not tab.overflows_horizontally(css("html")) and hint.y + hint.height <= F64(height)
@@ -184,16 +172,16 @@ test "the grotto's hint tells of the gnome's ten seconds, and fits a phone too" 
 
 test "on a tablet, a last tap where Spring was doesn't dismiss the picture" {
   set_time_limit(120s)
-  tab = start_on_touch_screen(1180, 820)
+  tab = start_walk(touch_screen(1180, 820))
   spring = tab.bounding_box("Spring")
-  player.go_around(tab, gardens: 8)
+  go_around(tab, gardens: 8)
   tab.finger_down(css("html"), spring.x + 32.0, spring.y + 16.0)
   tab.finger_up()
   expect tab.is_visible("Save the picture")
 }
 
 test "a finger that's lifted from the snail petrifies it, though another rests on the sky" {
-  tab = start_on_touch_screen(1280, 800)
+  tab = start_walk(tablet)
   scale = scale_of(tab, garden)
   tab.finger_down(garden, 960.0 * scale, 573.0 * scale)
   tab.finger_down(garden, 100.0 * scale, 100.0 * scale, finger: 2)
@@ -208,7 +196,7 @@ type Intrusion = lands_first | lands_second | slides_after_lift | lands_after_li
 test "he glances where a finger is lifted and nowhere else, whatever another finger does" {
   set_time_limit(120s)
   (intrusion, is_on_snail) = (Intrusion.all[each(0..4)], each(true, false))
-  tab = start_on_touch_screen(1280, 800)
+  tab = start_walk(tablet)
   scale = scale_of(tab, garden)
   (snail, sky) = (point(960, 573) * scale, point(100, 100) * scale)
   (aim, other) = if is_on_snail { (snail, sky) } else { (sky, snail) }
@@ -228,10 +216,7 @@ test "he glances where a finger is lifted and nowhere else, whatever another fin
 
 test "the status bar fits any upright phone, at its very longest" {
   set_time_limit(120s)
-  tab = start_on_touch_screen(390, 800)
-  save_walks(tab, unfinished: Walk { garden: 7, ticks: 1_200_000 })
-  tab.reload()
-  tab.tap("Back to garden 7")
+  tab = start_walk(touch_screen(390, 800), from: Walk { garden: 7, ticks: 1_200_000 })
   for width in 320..=440 by 5 {
     tab.resize(width, 700)
     pause = tab.bounding_box("Pause")
@@ -241,7 +226,7 @@ test "the status bar fits any upright phone, at its very longest" {
 
 test "the whole of the pause menu is in view on a phone that's held either way" {
   (width, height) = each((844, 390), (360, 640))
-  tab = start_on_touch_screen(width, height)
+  tab = start_walk(touch_screen(width, height))
   tab.tap("Pause")
   (menu, last) = (tab.bounding_box(css("dialog")), tab.bounding_box("Map"))
   expect last.y + last.height <= menu.y + menu.height
@@ -250,10 +235,10 @@ test "the whole of the pause menu is in view on a phone that's held either way" 
 test "on a phone, a visit's card fits, and no tap at the arrow buttons ever dismisses it" {
   set_time_limit(120s)
   (width, height) = each((844, 390), (360, 640))
-  tab = player.open_touch_tab(width, height)
-  player.visit(tab, "The Lily Pond")
+  tab = open_game(touch_screen(width, height))
+  visit(tab, "The Lily Pond")
   arrows = tab.bounding_boxes(css(".touch-pad button"))
-  player.cross(tab, routes.at_par(1))
+  cross(tab, routes.at_par(1))
   wait(2s)
   card = tab.bounding_box(css(".visit-card"))
   expect not tab.overflows_horizontally(css("html, .visit-card, .visit-card dl div"))

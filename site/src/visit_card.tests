@@ -1,6 +1,9 @@
 // Whole visits, from the map to the card.
 import test_tabs { BrowserTab, css, role, wait }
-import ./player { cross, glance_at, hold_for, open_map, open_small_tab, records_of, stones, visit }
+import ./player {
+  cross, follow, glance_at, go_around, hold_for, is_he_at, open_game, open_gardens, open_map,
+  records_of, small_window, start_walk, stones, visit,
+}
 import ./rules/routes { across_lily_pond }
 import ./saved_games { save_records }
 
@@ -22,7 +25,7 @@ fn tally(tab: BrowserTab) -> List<Text> { tab.texts(css(".tally span")) }
 
 test "three visits set the Lily Pond's records one by one, and save no walk" {
   set_time_limit(180s)
-  tab = open_small_tab()
+  tab = open_game(small_window)
   visit(tab, "The Lily Pond")
   cross(tab, across_lily_pond(123, 3))
   expect results(tab) == ["12.3 s", "3 stones", "Missed"]
@@ -49,13 +52,12 @@ test "three visits set the Lily Pond's records one by one, and save no walk" {
   tab.reload()
   expect tab.texts(css(".title-card button")) == ["Set off", "Map"] and tab.count(css(".best")) == 0
   open_map(tab)
-  expect records_of(tab, 1) == ["12.3 s", "2 stones", "Picked"]
-    and player.open_gardens(tab).size == 2
+  expect records_of(tab, 1) == ["12.3 s", "2 stones", "Picked"] and open_gardens(tab).size == 2
 }
 
 test "the card's rosettes are for this try, whatever the records are" {
   set_time_limit(120s)
-  tab = open_small_tab()
+  tab = open_game(small_window)
   save_records(tab, open: 2, bests: [
     (1, saved_games.Best { tenths: 40, stones: 2, has_flower: true }),
   ])
@@ -73,7 +75,7 @@ test "the card's rosettes are for this try, whatever the records are" {
 
 test "a try's time and stones run on through a statue and a tumble, until it's restarted" {
   set_time_limit(120s)
-  tab = open_small_tab()
+  tab = open_game(small_window)
   save_records(tab, open: 5)
   visit(tab, "The Urn Orchard")
   tab.press("r")
@@ -87,7 +89,7 @@ test "a try's time and stones run on through a statue and a tumble, until it's r
   expect stones(tab) == [] and tally(tab) == ["1 stone", "6.6 s"]
   hold_for(tab, "d", 1s)
   wait(500ms)
-  expect player.is_he_at(tab, 150, 600) and tally(tab) == ["1 stone", "8.1 s"]
+  expect is_he_at(tab, 150, 600) and tally(tab) == ["1 stone", "8.1 s"]
 
   tab.click("Pause")
   wait(1s)
@@ -102,9 +104,8 @@ test "a try's time and stones run on through a statue and a tumble, until it's r
 
 test "a walk waits in mid-spring through a visit, and goes on as though there had been none" {
   set_time_limit(180s)
-  tab = open_small_tab()
-  tab.click("Set off")
-  wait(600ms)
+  tab = start_walk(small_window)
+  wait(500ms)
   glance_at(tab, 960, 573)
   wait(1100ms)
   tab.press("space")
@@ -118,25 +119,25 @@ test "a walk waits in mid-spring through a visit, and goes on as though there ha
   tab.click("Back to the walk")
   wait(300ms)
   expect tab.is_visible("Catching his breath") and tally(tab) == ["0 flowers", "0:02 late"]
-  expect player.is_he_at(tab, 190, 470) and tab.stored(:local, "basilisk") is none
+  expect is_he_at(tab, 190, 470) and tab.stored(:local, "basilisk") is none
 
   tab.click("Carry on")
   wait(100ms)
-  expect player.is_he_at(tab, 190, 461)
+  expect is_he_at(tab, 190, 461)
   wait(4300ms)
-  expect stones(tab) == ["snail"] and player.is_he_at(tab, 190, 590)
+  expect stones(tab) == ["snail"] and is_he_at(tab, 190, 590)
   wait(100ms)
   expect stones(tab) == []
 
-  player.go_around(tab, gardens: 8)
+  go_around(tab, gardens: 8)
   expect tab.has_text(css("h1"), "with 0 of 8 flowers") and tab.is_visible("On show: 1 snail.")
 }
 
 test "nothing that's pressed in the first moments dismisses the card" {
   set_time_limit(120s)
-  tab = open_small_tab()
+  tab = open_game(small_window)
   visit(tab, "The Lily Pond")
-  player.follow(tab, across_lily_pond(50, 2))
+  follow(tab, across_lily_pond(50, 2))
   card = tab.bounding_box(role(:dialog))
   for _ in 0..2 {
     for box in tab.bounding_boxes(css(".visit-card button")) + [tab.bounding_box(css(".hint"))] {
@@ -158,7 +159,7 @@ test "every garden's pars can be met with the keys and the pointer" {
   set_time_limit(180s)
   number = each(1..=8)
   garden = gardens.all[number - 1]
-  tab = open_small_tab()
+  tab = open_game(small_window)
   save_records(tab, open: 8)
   visit(tab, garden.name)
   cross(tab, routes.at_par(number))
@@ -170,13 +171,13 @@ test "every garden's pars can be met with the keys and the pointer" {
 
 test "a visit to the last garden ends at its card, however he hurries, and not at the party" {
   set_time_limit(120s)
-  tab = open_small_tab()
+  tab = open_game(small_window)
 
   // This is an earlier game's save, whose text would change if it were so much as saved again.
   save = `{"finished": {"garden": 7, "ticks": 62000, "self_portraits": 1}, "best_ticks": 62000}`
   tab.store(:local, "basilisk", save)
   visit(tab, "The Last Terrace")
-  player.follow(tab, routes.at_par(8))
+  follow(tab, routes.at_par(8))
   for _ in 0..20 {
     tab.key_repeat("right")
     tab.press("space")

@@ -1,6 +1,6 @@
 // Plays the same ticks on the page and by the rules, and looks for the rules' gaze on the canvas.
 import test_tabs { BrowserTab, wait }
-import ../player { color_at, scale_of, start_from }
+import ../player { aim_at, color_at, hold_for, scale_of, start_walk }
 import ../rules/basilisk
 import ../rules/gaze { Leg }
 import ../rules/geometry { Ray, point, rect }
@@ -73,14 +73,14 @@ test "the blaze is painted along each leg of the gaze, by a pond, an urn or a gl
     with test_tabs {
   set_time_limit(120s)
   (garden, frames, spot, legs) = glances[each(0..6)]
-  tab = start_from(Walk { garden })
+  tab = start_walk(from: Walk { garden })
   var walk = Journey(Progress { garden: garden - 1 }), presses = Presses()
 
   // The pointer can only be on a whole pixel.
   scale = scale_of(tab, player.garden)
   pointer = point((spot.x * scale).round(), (spot.y * scale).round()) / scale
-  player.aim_at(tab, pointer.x, pointer.y)
-  if frames > 0 { player.hold_for(tab, "d", 50ms * frames) }
+  aim_at(tab, pointer.x, pointer.y)
+  if frames > 0 { hold_for(tab, "d", 50ms * frames) }
   wait(200ms)
   for count in 0..60 + 10 * frames {
     stride = if 20 <= count < 20 + 10 * frames { basilisk.Stride.right } else { :still }
