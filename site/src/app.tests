@@ -1,5 +1,8 @@
-import test_tabs { wait }
-import ./player { aim_at, color_at, glance_at, hold_for, is_gray, is_he_at, start_walk }
+import test_tabs { css, wait }
+import ./layout { expect_to_fit }
+import ./player {
+  aim_at, color_at, glance_at, go_around, hold_for, is_gray, is_he_at, start_walk, touch_screen,
+}
 import ./saved_games { Walk }
 
 with test_tabs
@@ -93,4 +96,19 @@ test "a gate has a red padlock only where a gnome is awake" {
   tab = start_walk(from: Walk { garden: number })
   wait(300ms)
   expect (color_at(tab, 1195, ground - 40.0).g == 0x41) == is_locked
+}
+
+test "the garden and its hint fit a phone that's held either way" {
+  (width, height) = each((390, 800), (844, 390), (360, 640))
+  tab = start_walk(touch_screen(width, height))
+  expect_to_fit(tab, css(".hint"), width, height)
+}
+
+test "the grotto's hint tells of the gnome's ten seconds, and fits a phone too" {
+  set_time_limit(120s)
+  (width, height) = each((390, 800), (844, 390), (360, 640))
+  tab = start_walk(touch_screen(width, height))
+  go_around(tab, gardens: 3)
+  expect tab.has_text(css(".hint"), "to make him stone for ten seconds.")
+  expect_to_fit(tab, css(".hint"), width, height)
 }

@@ -1,5 +1,7 @@
 import test_tabs { BrowserTab, css, role, wait }
-import ./player { color_at, glance_at, go_around, hold_for, is_gray, open_game, start_walk }
+import ./player {
+  color_at, glance_at, go_around, hold_for, is_gray, open_game, start_walk, touch_screen,
+}
 import ./saved_games { Walk, save_walks, snail_sculpture }
 
 with test_tabs
@@ -91,6 +93,16 @@ test "nothing that's pressed in the first moments dismisses the picture" {
     tab.finger_up()
     expect tab.is_visible("On show: nothing at all.")
   }
+}
+
+test "on a tablet, a last tap where Spring was doesn't dismiss the picture" {
+  set_time_limit(120s)
+  tab = start_walk(touch_screen(1180, 820))
+  spring = tab.bounding_box("Spring")
+  go_around(tab, gardens: 8)
+  tab.finger_down(css("html"), spring.x + 32.0, spring.y + 16.0)
+  tab.finger_up()
+  expect tab.is_visible("Save the picture")
 }
 
 test "looking at the last picture doesn't cost him a walk that's under way" {

@@ -1,4 +1,5 @@
 import test_tabs { TestColor, css, in_row, role, wait }
+import ./layout { expect_to_fit }
 import ./player {
   color_at, cross, go_around, is_gray, is_he_at, open_game, open_gardens, open_map, records_of,
   small_window, start_walk, touch_screen, visit,
@@ -180,10 +181,8 @@ test "the map fits a phone at its very fullest, and a finger chooses a garden by
   tab.tap("The Lily Pond")
   tab.tap("Pause")
   tab.tap("Map")
-  expect not tab.overflows_horizontally(css("html, .plot dl div, .plot h2"))
-  for box in tab.bounding_boxes(css(".map nav button")) {
-    expect box.x >= 0.0 and box.x + box.width <= F64(width) and box.y + box.height <= F64(height)
-  }
+  expect_to_fit(tab, css(".map nav button"), width, height)
+  expect not tab.overflows_horizontally(css(".plot dl div, .plot h2"))
 
   for (number, heading) in [(8, "The Way to the Party"), (7, "A visit to The Looking-Glass Walk")] {
     tab.finger_down(css(".plot:nth-child({number})"), 60, 60)

@@ -2,7 +2,7 @@
 import test_tabs { BrowserTab, css, wait }
 import ./player {
   Device, color_at, follow, glance_at, hold_for, is_gray, moves_at, open_game, open_map, ring_at,
-  start_walk, stones, visit, watch_snail_until,
+  start_walk, stones, tally, visit, watch_snail_until,
 }
 import ./rules/routes { Route }
 import ./saved_games { Walk, save_records }
@@ -40,8 +40,6 @@ fn slots(tab: BrowserTab) -> List<F64> {
   inside = tab.bounding_boxes(css(".stones li"))[0].width - 2.0
   tab.bounding_boxes(css(".stones .taken div")).map(box => (box.width / inside * 100.0).round())
 }
-
-fn tally(tab: BrowserTab) -> List<Text> { tab.texts(css(".tally span")) }
 
 test "a gnome is stone for ten seconds, and then shuts the gate and paces on" {
   set_time_limit(120s)

@@ -1,8 +1,9 @@
 import test_tabs { css, role, wait }
 import ./commands
+import ./layout { buttons_in_view }
 import ./player {
   Device, glance_at, go_around, hold_for, is_he_at, open_game, small_window, start_walk, stones,
-  touch_screen, visit,
+  tally, touch_screen, visit,
 }
 
 with test_tabs
@@ -186,7 +187,7 @@ test "R in the pause menu restarts a visit" {
   expect stones(tab) == ["snail"]
   tab.press("r")
   expect not tab.is_visible("Catching his breath") and stones(tab) == []
-  expect tab.texts(css(".tally span")) == ["0 stones", "0.0 s"]
+  expect tally(tab) == ["0 stones", "0.0 s"]
 }
 
 table button_for(command: commands.Command) -> Str {
@@ -222,4 +223,11 @@ test "each key that the pause menu lists does just what its button does, whereve
   }
 
   expect screens[0] == screens[1]
+}
+
+test "the whole of the pause menu is in view on a phone that's held either way" {
+  (width, height) = each((844, 390), (360, 640))
+  tab = start_walk(touch_screen(width, height))
+  tab.tap("Pause")
+  expect buttons_in_view(tab) == 4
 }

@@ -149,6 +149,9 @@ pub fn records_of(tab: BrowserTab, number: Int) -> List<Text> {
 
 pub fn stones(tab: BrowserTab) -> List<Text> { tab.texts(css(".stones .taken")) }
 
+// The two figures in the status bar, such as his flowers and how late he is.
+pub fn tally(tab: BrowserTab) -> List<Text> { tab.texts(css(".tally span")) }
+
 pub fn is_gray(color: TestColor) -> Bool {
   (color.r - color.g).abs() < 10 and (color.g - color.b).abs() < 10 and 110 < color.r < 245
 }

@@ -1,4 +1,5 @@
 import test_tabs { BrowserTab, css, role, wait }
+import ./layout { buttons_in_view, expect_to_fit, expect_to_fit_across }
 import ./player { Device, cross, go_around, open_game, small_window, touch_screen, visit }
 import ./rules/routes
 import ./saved_games { Walk, save_records, save_walks }
@@ -7,26 +8,11 @@ with test_tabs
 
 const notice = role(:alert)
 
-// Whether the notice is all in view, in a line or two, and over none of these.
-fn is_notice_clear_of(tab: BrowserTab, others: Str, width: Int, height: Int) -> Bool {
+// The notice takes a line or two, and is over none of these.
+fn expect_clear_of(tab: BrowserTab, others: Str) {
   box = tab.bounding_box(notice)
-  is_in_view = box.x >= 0.0
-    and box.y >= 0.0
-    and box.x + box.width <= F64(width)
-    and box.y + box.height <= F64(height)
-
-  is_in_view
-    and box.height < 50.0
-    and not tab.overflows_horizontally(notice)
-    and not tab.bounding_boxes(others).any(other => other.overlaps(box))
-}
-
-// How many of a dialog's buttons can be seen without scrolling it.
-fn buttons_in_view(tab: BrowserTab) -> Int {
-  frame = tab.bounding_box(css("dialog"))
-  tab.bounding_boxes(css("dialog button")).count(button => {
-    button.y >= frame.y and button.y + button.height <= frame.y + frame.height
-  })
+  expect box.height < 50.0 and not tab.overflows_horizontally(notice)
+  expect not tab.bounding_boxes(others).any(other => other.overlaps(box))
 }
 
 fn walk_without_storage(tab: BrowserTab) {
@@ -39,7 +25,8 @@ test "on an upright phone, the notice that the game can't be saved leaves the ar
   (width, height) = each((390, 844), (360, 640))
   tab = open_game(touch_screen(width, height))
   walk_without_storage(tab)
-  expect is_notice_clear_of(tab, css(".touch-pad button, #garden"), width, height)
+  expect_to_fit(tab, notice, width, height)
+  expect_clear_of(tab, css(".touch-pad button, #garden"))
   for arrow in ["Slither left", "Slither right", "Spring"] { tab.tap(arrow) }
 }
 
@@ -49,12 +36,14 @@ test "the notice leaves all of the pause menu's buttons clear, and the card's" {
   tab = open_game(Device { width, height, has_touch, frame_rate: 10 })
   walk_without_storage(tab)
   tab.click("Pause")
-  expect is_notice_clear_of(tab, css("dialog .stack button"), width, height)
+  expect_to_fit(tab, notice, width, height)
+  expect_clear_of(tab, css("dialog .stack button"))
   expect buttons_in_view(tab) == 4
   visit(tab, "The Lily Pond")
   cross(tab, routes.at_par(1))
   wait(2s)
-  expect is_notice_clear_of(tab, css("dialog .stack button"), width, height)
+  expect_to_fit(tab, notice, width, height)
+  expect_clear_of(tab, css("dialog .stack button"))
   expect buttons_in_view(tab) == 3
   tab.click("Try again")
 }
@@ -67,9 +56,8 @@ const windows = [
 fn expect_clear_in_every_window(tab: BrowserTab, others: Str) {
   for (width, height) in windows {
     tab.resize(width, height)
-    box = tab.bounding_box(notice)
-    expect box.x >= 0.0 and box.x + box.width <= F64(width) and box.height < 50.0
-    expect not tab.bounding_boxes(others).any(other => other.overlaps(box))
+    expect_to_fit_across(tab, notice, width)
+    expect_clear_of(tab, others)
   }
 }
 
@@ -125,10 +113,10 @@ test "whatever can't be saved, the notice shows in play, and the garden and its 
   if is_walk { go_around(tab) } else { tab.press("m") }
   for i, (width, height) in windows {
     tab.resize(width, height)
-    expect is_notice_clear_of(tab, css("main button, #garden, .hint"), width, height)
-    hint = tab.bounding_box(css(".hint"))
+    expect_to_fit(tab, notice, width, height)
+    expect_clear_of(tab, css("main button, #garden, .hint"))
     expect tab.bounding_box(player.garden).width == widths[i]
-    expect hint.y + hint.height <= F64(height)
+    expect_to_fit(tab, css(".hint"), width, height)
   }
 }
 

@@ -1,7 +1,7 @@
 import test_tabs { BrowserTab, css, open_blank_tab, role, wait }
 import ./player {
   cross, follow, go_around, open_game, open_gardens, open_map, records_of, small_window, start_walk,
-  visit,
+  tally, visit,
 }
 import ./rules/routes { across_lily_pond }
 import ./saved_games { Best, Sculpture, Walk, save_records, save_walks }
@@ -124,7 +124,7 @@ test "an earlier save keeps its walk, its picture and its best time" {
   expect tab.texts(css("h1")) == ["He made it, 5:50 late, with 1 of 8 flowers and 3 tumbles."]
   expect tab.is_visible("On show: 1 gnome, a self-portrait.")
   tab.click("Back to garden 7")
-  expect tab.texts(css(".tally span")) == ["2 flowers", "2:00 late"]
+  expect tally(tab) == ["2 flowers", "2:00 late"]
 }
 
 test "what an earlier save earned outlasts it, even if the page never heard of that save" {

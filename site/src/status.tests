@@ -1,4 +1,5 @@
 import test_tabs { BrowserTab, css, wait }
+import ./layout { expect_to_fit }
 import ./player {
   Device, color_at, glance_at, go_around, is_gray, small_window, start_walk, stones, touch_screen,
   visit,
@@ -30,14 +31,12 @@ test "the bar lists the three newest stones, until each wakes" {
 // Nothing in the bar is cut short, out of the window, or over anything else.
 fn expect_bar_to_fit(tab: BrowserTab, width: Int, height: Int) {
   tab.resize(width, height)
-  expect not tab.overflows_horizontally(css("html, .status-bar h1"))
-  parts = tab.bounding_boxes(css(".status-bar h1, .stones li, .tally > *, #garden"))
+  target = css(".status-bar h1, .stones li, .tally > *, #garden")
+  expect_to_fit(tab, target, width, height)
+  expect not tab.overflows_horizontally(css(".status-bar h1"))
+  parts = tab.bounding_boxes(target)
   expect parts.size == 9
-  for i, part in parts {
-    expect part.x >= 0.0 and part.x + part.width <= F64(width)
-    expect part.y >= 0.0 and part.y + part.height <= F64(height)
-    expect not parts[..i].any(other => other.overlaps(part))
-  }
+  for i, part in parts { expect not parts[..i].any(other => other.overlaps(part)) }
 
   // The garden has all of the window but its margins, and 100 or 120 pixels of its height.
   around = if width <= 900 or height <= 620 { 100 } else { 120 }
@@ -80,5 +79,14 @@ test "the whole bar fits any sideways screen from 640 by 280 up, in every garden
     // The seventh has the longest name.
     if number == 7 { expect_bar_to_fit_in_every_style(tab) }
     tab.close()
+  }
+}
+
+test "the status bar fits any upright phone, at its very longest" {
+  set_time_limit(120s)
+  tab = start_walk(touch_screen(390, 800), from: Walk { garden: 7, ticks: 1_200_000 })
+  for width in 320..=440 by 5 {
+    tab.resize(width, 700)
+    expect_to_fit(tab, "Pause", width, 700)
   }
 }

@@ -1,15 +1,12 @@
 import random
-import test_tabs { css, wait }
+import test_tabs { wait }
 import ./player {
-  Device, aim_at, cross, garden, go_around, is_he_at, open_game, phone, scale_of, start_walk,
-  stones, touch_screen, visit,
+  Device, aim_at, garden, is_he_at, phone, scale_of, start_walk, stones, touch_screen,
 }
 import ./rules/basilisk { Stride, Wish }
 import ./rules/gardens
 import ./rules/geometry { point }
-import ./rules/routes
 import ./rules/world { World }
-import ./saved_games { Walk }
 
 with test_tabs
 
@@ -153,33 +150,6 @@ test "however two fingers land, slide and lift, he goes by the arrow that was la
   }
 }
 
-test "the garden and its hint fit a phone that's held either way" {
-  (width, height) = each((390, 800), (844, 390), (360, 640))
-  tab = start_walk(touch_screen(width, height))
-  hint = tab.bounding_box(css(".hint"))
-  expect not tab.overflows_horizontally(css("html")) and hint.y + hint.height <= F64(height)
-}
-
-test "the grotto's hint tells of the gnome's ten seconds, and fits a phone too" {
-  set_time_limit(120s)
-  (width, height) = each((390, 800), (844, 390), (360, 640))
-  tab = start_walk(touch_screen(width, height))
-  go_around(tab, gardens: 3)
-  expect tab.has_text(css(".hint"), "to make him stone for ten seconds.")
-  hint = tab.bounding_box(css(".hint"))
-  expect not tab.overflows_horizontally(css("html")) and hint.y + hint.height <= F64(height)
-}
-
-test "on a tablet, a last tap where Spring was doesn't dismiss the picture" {
-  set_time_limit(120s)
-  tab = start_walk(touch_screen(1180, 820))
-  spring = tab.bounding_box("Spring")
-  go_around(tab, gardens: 8)
-  tab.finger_down(css("html"), spring.x + 32.0, spring.y + 16.0)
-  tab.finger_up()
-  expect tab.is_visible("Save the picture")
-}
-
 test "a finger that's lifted from the snail petrifies it, though another rests on the sky" {
   tab = start_walk(tablet)
   scale = scale_of(tab, garden)
@@ -212,39 +182,4 @@ test "he glances where a finger is lifted and nowhere else, whatever another fin
   if intrusion == :lands_after_lift { tab.finger_down(garden, other.x, other.y, finger: 2) }
   wait(300ms)
   expect stones(tab) == (if is_on_snail { ["snail"] } else { [] })
-}
-
-test "the status bar fits any upright phone, at its very longest" {
-  set_time_limit(120s)
-  tab = start_walk(touch_screen(390, 800), from: Walk { garden: 7, ticks: 1_200_000 })
-  for width in 320..=440 by 5 {
-    tab.resize(width, 700)
-    pause = tab.bounding_box("Pause")
-    expect pause.x + pause.width <= F64(width) and not tab.overflows_horizontally(css("html"))
-  }
-}
-
-test "the whole of the pause menu is in view on a phone that's held either way" {
-  (width, height) = each((844, 390), (360, 640))
-  tab = start_walk(touch_screen(width, height))
-  tab.tap("Pause")
-  (menu, last) = (tab.bounding_box(css("dialog")), tab.bounding_box("Map"))
-  expect last.y + last.height <= menu.y + menu.height
-}
-
-test "on a phone, a visit's card fits, and no tap at the arrow buttons ever dismisses it" {
-  set_time_limit(120s)
-  (width, height) = each((844, 390), (360, 640))
-  tab = open_game(touch_screen(width, height))
-  visit(tab, "The Lily Pond")
-  arrows = tab.bounding_boxes(css(".touch-pad button"))
-  cross(tab, routes.at_par(1))
-  wait(2s)
-  card = tab.bounding_box(css(".visit-card"))
-  expect not tab.overflows_horizontally(css("html, .visit-card, .visit-card dl div"))
-  for arrow in arrows {
-    tab.finger_down(css(".visit-card"), arrow.x + 32.0 - card.x, arrow.y + 32.0 - card.y)
-    tab.finger_up()
-    expect tab.is_visible("Try again")
-  }
 }

@@ -2,7 +2,7 @@
 import test_tabs { BrowserTab, css, role, wait }
 import ./player {
   cross, follow, glance_at, go_around, hold_for, is_he_at, open_game, open_gardens, open_map,
-  records_of, small_window, start_walk, stones, visit,
+  records_of, small_window, start_walk, stones, tally, touch_screen, visit,
 }
 import ./rules/routes { across_lily_pond }
 import ./saved_games { save_records }
@@ -20,8 +20,6 @@ fn records_named(tab: BrowserTab) -> List<Text> {
 fn rosettes_for(tab: BrowserTab) -> List<Text> {
   tab.texts(css(".visit-card dl div:has(.rosette) dt"))
 }
-
-fn tally(tab: BrowserTab) -> List<Text> { tab.texts(css(".tally span")) }
 
 test "three visits set the Lily Pond's records one by one, and save no walk" {
   set_time_limit(180s)
@@ -192,4 +190,21 @@ test "a visit to the last garden ends at its card, however he hurries, and not a
   expect tab.is_visible("At his most punctual, he was 5:10 late.")
   tab.click("See his last picture")
   expect tab.is_visible("On show: a self-portrait.")
+}
+
+test "on a phone, a visit's card fits, and no tap at the arrow buttons ever dismisses it" {
+  set_time_limit(120s)
+  (width, height) = each((844, 390), (360, 640))
+  tab = open_game(touch_screen(width, height))
+  visit(tab, "The Lily Pond")
+  arrows = tab.bounding_boxes(css(".touch-pad button"))
+  cross(tab, routes.at_par(1))
+  wait(2s)
+  card = tab.bounding_box(css(".visit-card"))
+  expect not tab.overflows_horizontally(css("html, .visit-card, .visit-card dl div"))
+  for arrow in arrows {
+    tab.finger_down(css(".visit-card"), arrow.x + 32.0 - card.x, arrow.y + 32.0 - card.y)
+    tab.finger_up()
+    expect tab.is_visible("Try again")
+  }
 }
