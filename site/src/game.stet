@@ -61,7 +61,7 @@ pub fn visit(garden: GardenNumber) {
 }
 
 // Whether the map was opened in the middle of a visit, which it can then lead back to.
-pub live has_paused_visit = @outings.is_visiting() and not @journey.has_arrived
+pub live has_paused_visit = @outings.is_visiting() and not @journey.is_over
 
 pub fn return_to_visit() { @phase = :paused }
 
@@ -123,7 +123,7 @@ fn react_to(event: Event) {
   sound.play(event)
   if event is :crossed(crossing) { report(crossing, saves.enter(crossing)) }
   if event != :left_garden or @outings.is_visiting() { return }
-  if @outings.walk.has_arrived {
+  if @outings.walk.is_over {
     saves.finish(@outings)
     show_picture(@outings.walk.progress)
   } else {
@@ -136,10 +136,6 @@ fn report(crossing: Crossing, beaten: List<Feat>) {
     @phase = :visited(crossing, beaten)
   } else if not beaten.is_empty() {
     headline = news.headline(crossing, beaten)
-    if @journey.has_arrived {
-      toasts.show(headline, kind: :success)
-    } else {
-      news.announce(headline)
-    }
+    if @journey.is_over { toasts.show(headline, kind: :success) } else { news.announce(headline) }
   }
 }

@@ -74,7 +74,7 @@ test "the blaze is painted along each leg of the gaze, by a pond, an urn or a gl
   set_time_limit(120s)
   (garden, frames, spot, legs) = glances[each(0..6)]
   tab = start_walk(from: Walk { garden })
-  var walk = Journey(Progress { garden: garden - 1 }), presses = Presses()
+  var journey = Journey(Progress { garden: garden - 1 }), presses = Presses()
 
   // The pointer can only be on a whole pixel.
   scale = scale_of(tab, player.garden)
@@ -84,19 +84,20 @@ test "the blaze is painted along each leg of the gaze, by a pond, an urn or a gl
   wait(200ms)
   for count in 0..60 + 10 * frames {
     stride = if 20 <= count < 20 + 10 * frames { basilisk.Stride.right } else { :still }
-    _ = play.tick(edit walk, edit presses, Moves { stride, pointer }, 0)
+    _ = play.tick(edit journey, edit presses, Moves { stride, pointer }, 0)
   }
 
   tab.pointer_down()
   wait(50ms)
   presses.hold("pointer", 0)
   for _ in 0..10 {
-    _ = play.tick(edit walk, edit presses, Moves { pointer }, 50)
+    _ = play.tick(edit journey, edit presses, Moves { pointer }, 50)
   }
 
-  blaze = walk.world.blaze() else panic("his shades are down")
-  expect blaze.legs.size == legs and blaze.legs.all(leg => not spots_on(leg, walk.world).is_empty())
-  spots = blaze.legs.flat_map(leg => spots_on(leg, walk.world))
+  blaze = journey.world.blaze() else panic("his shades are down")
+  expect blaze.legs.size == legs
+    and blaze.legs.all(leg => not spots_on(leg, journey.world).is_empty())
+  spots = blaze.legs.flat_map(leg => spots_on(leg, journey.world))
   expect spots.filter(it => not is_blazing(tab, it)) == []
 
   // The dots that are left may fall on one of the spots, but not on most of them.

@@ -33,20 +33,20 @@ pub fn Effects.at_rest(world: World) -> Effects {
   effects
 }
 
-pub fn Effects.show(edit self, event: Event, walk: Journey) {
-  world = walk.world
+pub fn Effects.show(edit self, event: Event, journey: Journey) {
+  world = journey.world
   match event {
     :sprang => @burst(world.him.position, 0xfff6e2, 5)
     :petrified(subject) => @burst(world.bounds_of(subject).center(), 0xe4e1da, 18)
     :woke(subject) => @burst(world.bounds_of(subject).center(), 0x8d8d94, 16)
-    :picked_flower => @burst(world.garden.flower, gate.petals[walk.progress.garden], 26)
+    :picked_flower => @burst(world.garden.flower, gate.petals[journey.progress.garden], 26)
     :tumbled(:soaked, spot) => @burst(spot, 0xc8f2ff, 40)
     :tumbled(:prickled, spot) => @burst(spot, 0xd23c5c, 30)
     :crossed(_) => {}
-    :left_garden => if not walk.is_visit { self = Effects { curtain: 1.0 } }
+    :left_garden => if not journey.is_visit { self = Effects { curtain: 1.0 } }
   }
 
-  if remarks.remark_on(event, walk) is some(remark) {
+  if remarks.remark_on(event, journey) is some(remark) {
     @remark = remark
     @remark_seconds_left = remark_seconds
   }

@@ -20,12 +20,12 @@ table apology_to(kind: Kind) -> Str {
 }
 
 // He apologizes only for the first sculpture of each kind, or he'd never stop.
-pub fn remark_on(event: Event, walk: Journey) -> Text? {
+pub fn remark_on(event: Event, journey: Journey) -> Text? {
   match event {
     :petrified(:basilisk) => "What a handsome… oh."
     :petrified(:thing(id)) => {
-      kind = walk.world.garden.things[id].kind
-      if walk.progress.poses().count(pose => pose.kind == kind) > 1 { return none }
+      kind = journey.world.garden.things[id].kind
+      if journey.progress.poses().count(pose => pose.kind == kind) > 1 { return none }
       apology_to(kind)
     }
     :picked_flower => "For the hostess."

@@ -45,18 +45,18 @@ pub fn Layers.new(garden: Garden, hour: Hour, pixels: Int) -> Layers {
   Layers { hour, behind, in_front }
 }
 
-pub fn draw_garden(brush: Brush, layers: Layers, walk: Journey, effects: Effects, seconds: F64) {
-  world = walk.world
+pub fn draw_garden(brush: Brush, layers: Layers, journey: Journey, effects: Effects, seconds: F64) {
+  world = journey.world
   brush.pen.draw_image(layers.behind, 0, 0, garden_width, garden_height)
   gate.draw_ropes(brush, world)
   for id in 0..world.ages.size { draw_thing(brush, world, id) }
   mirrors.draw(brush, world.garden, layers.hour, seconds)
   brush.pen.draw_image(layers.in_front, 0, 0, garden_width, garden_height)
   brush.at(world.garden.gate, () => gate.draw(brush, effects.gate_openness))
-  if not walk.has_flower() {
+  if not journey.has_flower() {
     brush.glow(world.garden.flower, 55, 0xfff3c2, 0.7)
     brush.at(world.garden.flower, angle: 0.25 * (seconds * 2.0).sin(), () => {
-      gate.draw_flower(brush, gate.petals[walk.progress.garden])
+      gate.draw_flower(brush, gate.petals[journey.progress.garden])
     })
   }
 }

@@ -1,4 +1,5 @@
-// The whole walk to the party, from one garden to the next, or a visit to just one of them.
+// A journey is either a walk, which goes through all the gardens to the party, or a visit to just
+// one of them.
 import ./basilisk { Basilisk, Wish }
 import ./garden { Mishap }
 import ./gardens
@@ -44,8 +45,8 @@ pub data Journey {
   world: World,
   daze: Int = 0,
   is_visit: Bool = false,
-  // Whether he has gone through its last gate, which on a visit is its only one.
-  has_arrived: Bool = false,
+  // Whether he has left its last garden. A walk has then reached the party.
+  is_over: Bool = false,
   // This counts even a stone that's made as he leaves a garden, for which there's no event.
   stones_made: Int = 0,
   attempt: Attempt = Attempt {},
@@ -73,7 +74,7 @@ pub fn Journey.new(progress: Progress) -> Journey {
 
 // It begins as a restart does, with the garden's flower unpicked.
 pub fn Journey.visit(garden: GardenNumber) -> Journey {
-  claim result.is_at_outset() and result.daze == 110 and result.is_visit and not result.has_arrived
+  claim result.is_at_outset() and result.daze == 110 and result.is_visit and not result.is_over
   claim result.progress.garden == garden and not result.has_flower()
 
   Journey { ..Journey(Progress { garden }), daze: daze_ticks, is_visit: true }
@@ -87,9 +88,9 @@ pub fn Journey.step(edit self, wish: Wish) -> List<Event> {
   spec next = before.after((old self).heeded(wish))
   spec tumbles = next.mishap() is not none and not next.stones.has(:basilisk)
   spec leaves = next.is_through_gate() and not tumbles
-  spec stays = not old @has_arrived and not leaves
+  spec stays = not old @is_over and not leaves
 
-  claim if old @has_arrived { identical(self, old self) and result.is_empty() }
+  claim if old @is_over { identical(self, old self) and result.is_empty() }
   claim @is_visit == old @is_visit
 
   // It's one tick of the garden, so all that's claimed of `World.step` holds here too. All that's
@@ -101,14 +102,14 @@ pub fn Journey.step(edit self, wish: Wish) -> List<Event> {
       and identical(@world.last_strike, next.last_strike)
       and identical(@world.him, if tumbles { Basilisk(before.garden.start) } else { next.him })
       and @progress.garden == old @progress.garden
-      and not @has_arrived
+      and not @is_over
   }
 
-  claim if not old @has_arrived and leaves {
+  claim if not old @is_over and leaves {
     if @is_visit or old @progress.garden == gardens.all.size - 1 {
-      @has_arrived and identical(@world, next) and @progress.garden == old @progress.garden
+      @is_over and identical(@world, next) and @progress.garden == old @progress.garden
     } else {
-      @progress.garden == old @progress.garden + 1 and @is_at_outset() and not @has_arrived
+      @progress.garden == old @progress.garden + 1 and @is_at_outset() and not @is_over
     }
   }
 
@@ -128,7 +129,7 @@ pub fn Journey.step(edit self, wish: Wish) -> List<Event> {
   }
 
   // Every stone is counted, and each needs a press that isn't spent.
-  spec makes_stone = not old @has_arrived and any subject: Subject { next.stones.is_fresh(subject) }
+  spec makes_stone = not old @is_over and any subject: Subject { next.stones.is_fresh(subject) }
   claim @stones_made == old @stones_made + (if makes_stone { 1 } else { 0 })
 
   claim if @stones_made != old @stones_made {
@@ -136,7 +137,7 @@ pub fn Journey.step(edit self, wish: Wish) -> List<Event> {
   }
 
   // Unless he's stone or dazed, a press that isn't spent leaves whatever he sees as stone.
-  spec is_alert = not old @has_arrived and old @daze <= 1 and not before.stones.has(:basilisk)
+  spec is_alert = not old @is_over and old @daze <= 1 and not before.stones.has(:basilisk)
   claim if is_alert and wish.lowers_shades and not wish.is_spent and @daze == 0 {
     if @world.gaze().target is some(subject) { @world.stones.has(subject) }
   }
@@ -153,12 +154,12 @@ pub fn Journey.step(edit self, wish: Wish) -> List<Event> {
   spec is_timed = old @attempt.ticks > 0 or old @daze <= 1
   spec ticks = old @attempt.ticks + (if is_timed { 1 } else { 0 })
   spec stones = old @attempt.stones + (if makes_stone { 1 } else { 0 })
-  claim if not old @has_arrived { @progress.ticks == old @progress.ticks + 1 }
+  claim if not old @is_over { @progress.ticks == old @progress.ticks + 1 }
   claim if stays { @attempt.ticks == ticks and @attempt.stones == stones }
 
   // The page is told of a crossing just when he goes through the gate. It's of that garden, and has
   // that attempt's time and stones.
-  claim result.any(event => event is :crossed(_)) == (not old @has_arrived and leaves)
+  claim result.any(event => event is :crossed(_)) == (not old @is_over and leaves)
   claim every event in result {
     if event is :crossed(crossing) {
       crossing.garden == old @progress.garden
@@ -168,7 +169,7 @@ pub fn Journey.step(edit self, wish: Wish) -> List<Event> {
     }
   }
 
-  if @has_arrived { return [] }
+  if @is_over { return [] }
   @progress.ticks += 1
   if @attempt.ticks > 0 or @daze <= 1 { @attempt.ticks += 1 }
   heeded = @heeded(wish)
@@ -201,7 +202,7 @@ pub fn Journey.step(edit self, wish: Wish) -> List<Event> {
   events
 }
 
-// The walk as it would be after one more tick.
+// The journey as it would be after one more tick.
 pub fn Journey.after(self, wish: Wish) -> Journey {
   var next = copy self
   _ = next.step(wish)
@@ -246,16 +247,16 @@ pub fn Journey.restart_garden(edit self) {
 
 // Goes around a garden that's too hard, which makes him later still.
 pub fn Journey.take_detour(edit self) {
-  claim @has_arrived or (@progress.garden == old @progress.garden + 1 and @is_at_outset())
+  claim @is_over or (@progress.garden == old @progress.garden + 1 and @is_at_outset())
 
-  if @has_arrived { return }
+  if @is_over { return }
   @progress.ticks += detour_seconds * ticks_a_second
   @leave_garden()
 }
 
 fn Journey.leave_garden(edit self) {
   if @is_visit or @progress.garden == gardens.all.size - 1 {
-    @has_arrived = true
+    @is_over = true
   } else {
     @progress.garden += 1
     @restart_garden()

@@ -61,7 +61,7 @@ test "each detour costs a minute, and the clock stops when he arrives" {
   var journey = Journey(Progress {})
   for _ in 0..9 { journey.take_detour() }
   _ = run(edit journey, 500)
-  expect journey.has_arrived and journey.progress.ticks == 8 * 60 * 200
+  expect journey.is_over and journey.progress.ticks == 8 * 60 * 200
 }
 
 // Puts him in the gateway, so that he leaves on the next tick.

@@ -25,7 +25,7 @@ test "a visit ends at its own gate, and the walk goes nowhere" {
   outings.begin_visit(2)
   put_him_at(edit outings, point(1190, 600))
   expect run(edit outings, 50) is [:crossed(_), :left_garden]
-  expect outings.current().has_arrived and outings.current().progress.garden == 2
+  expect outings.current().is_over and outings.current().progress.garden == 2
   expect outings.walk == Journey(Progress {})
 }
 

@@ -8,9 +8,13 @@ type ShortTicks = Int where 0 <= it < 50
 
 // A jerky aim, which goes on to another of the garden's things every few ticks. After the last, it
 // goes to the orchard's standing urn, in which he can see himself.
-fn jerky_aim(walk: Journey, first: u8, tick: Int) -> Point {
-  id = (Int(first) + tick / 3) % (walk.world.ages.size + 1)
-  if id < walk.world.ages.size { walk.world.pose(id).bounds.center() } else { point(1010, 542) }
+fn jerky_aim(journey: Journey, first: u8, tick: Int) -> Point {
+  id = (Int(first) + tick / 3) % (journey.world.ages.size + 1)
+  if id < journey.world.ages.size {
+    journey.world.pose(id).bounds.center()
+  } else {
+    point(1010, 542)
+  }
 }
 
 fn stone_in(events: [Event]) -> Event? { events.first_where(event => event is :petrified(_)) }
@@ -23,24 +27,24 @@ test "a short press petrifies just the first thing that he sees, and blazes unti
   stride: Stride,
   springs: Bool,
 ) {
-  var walk = Journey(Progress { garden }), presses = Presses(), has_made_stone = false
-  for _ in 0..start { _ = walk.step(Wish {}) }
+  var journey = Journey(Progress { garden }), presses = Presses(), has_made_stone = false
+  for _ in 0..start { _ = journey.step(Wish {}) }
   presses.hold("pointer", 1000)
   for tick in 0..80 {
     if tick == held { presses.release("pointer") }
     is_down = tick < max(held, 24)
-    wish = Wish { stride, springs, aim: jerky_aim(walk, first, tick) }
+    wish = Wish { stride, springs, aim: jerky_aim(journey, first, tick) }
 
     // This one raises his shades as soon as he has made a stone.
-    var careful = copy walk
+    var careful = copy journey
     expected =
       stone_in(careful.step(Wish { ..wish, lowers_shades: is_down and not has_made_stone }))
 
     presses.tick(1005.0 + 5.0 * F64(tick))
     (lowers_shades, is_spent) = (presses.lower_shades(), presses.are_spent())
-    made = stone_in(walk.step(Wish { ..wish, lowers_shades, is_spent }))
+    made = stone_in(journey.step(Wish { ..wish, lowers_shades, is_spent }))
     expect made == expected
-    expect (walk.world.blaze() is not none) == (is_down or walk.world.stones.has(:basilisk))
+    expect (journey.world.blaze() is not none) == (is_down or journey.world.stones.has(:basilisk))
     if made is not none {
       presses.count_stone()
       has_made_stone = true

@@ -1,4 +1,4 @@
-// What he has to show for the walk so far.
+// What he has to show for a journey so far.
 import json { Json }
 import ./gardens
 import ./stones { ticks_a_second }

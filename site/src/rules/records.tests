@@ -7,14 +7,14 @@ import ./world { World }
 // He's put in the gateway of a garden that has no gnomes, with this much spent.
 fn crossing_of(garden: GardenNumber, ticks: Size, stones: Size, has_flower: Bool) -> Crossing {
   plan = Garden { ..gardens.all[garden], things: [] }
-  var walk = Journey {
+  var journey = Journey {
     progress: Progress { garden, flowers: if has_flower { [garden] } else { [] } },
     world: World(plan),
     attempt: Attempt { ticks: ticks - 1, stones },
   }
 
-  walk.world.him = Basilisk(plan.gate)
-  [:crossed(crossing), ..] = walk.step(Wish {}) else panic("he didn't leave")
+  journey.world.him = Basilisk(plan.gate)
+  [:crossed(crossing), ..] = journey.step(Wish {}) else panic("he didn't leave")
   crossing
 }
 
