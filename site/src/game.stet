@@ -82,8 +82,8 @@ pub fn restart_garden() {
 
 pub fn take_detour() {
   resume()
-  @outings.take_detour()
-  react_to(:left_garden)
+  events = @outings.take_detour()
+  for event in events { react_to(event) }
 }
 
 task pause_when_left {
@@ -121,21 +121,34 @@ pub fn idle() {
 fn react_to(event: Event) {
   @flourishes.show(event, @journey)
   sound.play(event)
-  if event is :crossed(crossing) { report(crossing, saves.enter(crossing)) }
-  if event != :left_garden or @outings.is_visiting() { return }
+
+  // A gate gives both of these events, in this order, and going around gives just `:left_garden`.
+  match (event, @outings.is_visiting()) {
+    (:crossed(crossing), true) => @phase = :visited(crossing, saves.enter(crossing))
+    (:crossed(crossing), false) => tell_of_records(crossing, saves.enter(crossing))
+    (:left_garden, false) => walk_on()
+    else => {}
+  }
+}
+
+fn tell_of_records(crossing: Crossing, beaten: [Feat]) {
+  if beaten.is_empty() { return }
+  headline = news.headline(crossing, beaten)
+  if @outings.walk.is_over {
+    toasts.show(headline, kind: :success)
+  } else {
+    news.announce(headline)
+  }
+}
+
+// Saves the walk, and shows the party if that's where it has come to.
+fn walk_on() {
+  proved require not @outings.is_visiting()
+
   if @outings.walk.is_over {
     saves.finish(@outings)
     show_picture(@outings.walk.progress)
   } else {
     saves.keep(@outings)
-  }
-}
-
-fn report(crossing: Crossing, beaten: List<Feat>) {
-  if @outings.is_visiting() {
-    @phase = :visited(crossing, beaten)
-  } else if not beaten.is_empty() {
-    headline = news.headline(crossing, beaten)
-    if @journey.is_over { toasts.show(headline, kind: :success) } else { news.announce(headline) }
   }
 }

@@ -245,13 +245,17 @@ pub fn Journey.restart_garden(edit self) {
   @daze = daze_ticks
 }
 
-// Goes around a garden that's too hard, which makes him later still.
-pub fn Journey.take_detour(edit self) {
+// Goes around a garden that's too hard, which makes him later still, and returns what happened.
+pub fn Journey.take_detour(edit self) -> List<Event> {
   claim @is_over or (@progress.garden == old @progress.garden + 1 and @is_at_outset())
 
-  if @is_over { return }
+  // He leaves the garden, but that isn't a crossing.
+  claim if old @is_over { result.is_empty() } else { result == [Event.left_garden] }
+
+  if @is_over { return [] }
   @progress.ticks += detour_seconds * ticks_a_second
   @leave_garden()
+  [:left_garden]
 }
 
 fn Journey.leave_garden(edit self) {

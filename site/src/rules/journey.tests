@@ -18,7 +18,7 @@ test "a thing that's petrified twice is one sculpture, in its latest pose" {
   expect glance_at(edit journey, 1) == [:petrified(:thing(1))]
   expect journey.progress.poses() == [journey.world.pose(1)]
 
-  journey.take_detour()
+  _ = journey.take_detour()
   _ = run(edit journey, daze_ticks)
   for id in [0, 3] { _ = glance_at(edit journey, id) }
   expect journey.progress.catalog() == ["1 leaf", "2 butterflies"]
@@ -59,7 +59,7 @@ test "an open gate leads to the next garden" {
 
 test "each detour costs a minute, and the clock stops when he arrives" {
   var journey = Journey(Progress {})
-  for _ in 0..9 { journey.take_detour() }
+  for _ in 0..9 { _ = journey.take_detour() }
   _ = run(edit journey, 500)
   expect journey.is_over and journey.progress.ticks == 8 * 60 * 200
 }
@@ -117,7 +117,7 @@ test "a restart begins a new crossing, but he's late by both, and keeps the flow
 test "nothing that he did in a garden that he went around counts in the next" {
   var journey = Journey(Progress { flowers: [0] })
   expect glance_at(edit journey, 1) == [:petrified(:thing(1))]
-  journey.take_detour()
+  expect journey.take_detour() == [:left_garden]
   _ = run(edit journey, 109 + 199)
   expect leave(edit journey)
     == Crossing { garden: 1, score: Score { tenths: 10, stones: 0 }, has_flower: false }

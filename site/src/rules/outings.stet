@@ -62,8 +62,8 @@ pub fn Outings.restart_garden(edit self) {
 }
 
 // He can't go around a garden that he's visiting.
-pub fn Outings.take_detour(edit self) {
-  claim if old @is_visiting() { identical(self, old self) }
+pub fn Outings.take_detour(edit self) -> List<Event> {
+  claim if old @is_visiting() { identical(self, old self) and result.is_empty() }
 
-  if not @is_visiting() { @walk.take_detour() }
+  if @is_visiting() { [] } else { @walk.take_detour() }
 }

@@ -57,7 +57,7 @@ test "whatever is done on visits, the walk is as it was left" (acts: List<Act>) 
         _ = outings.tick(edit presses, Moves { pointer }, 0)
       }
       :restart => outings.restart_garden()
-      :detour => outings.take_detour()
+      :detour => _ = outings.take_detour()
       :idle => outings.idle(point(0, 0))
     }
   }
