@@ -178,6 +178,7 @@ It's also proved that he's given a thing to stand on just while it's stone, and 
 ## The code
 
 - site/src/rules has the game, with no vars or views. A tick goes from outings.stet, which has the walk and any visit, through play.stet and journey.stet to world.stet. `stet prove --list-claims` lists the claims, and the levels and their pars are in gardens.stet.
+- The claims spell out their numbers, where the code has names. A claim that used the code's constant would follow any slip in it, and still be proved. In ticks, 110 is a daze, 1200 is six seconds and 2000 is ten. In milliseconds, 250.0 is the quarter of a second after which a press sweeps.
 - site/src/art draws it. There are no image or sound files.
 - site/src has the page's state, controls and views.
 - test/real_browser.py tries what a page test can't: another keyboard layout, two mouse buttons at once, and a canvas that the browser wipes.

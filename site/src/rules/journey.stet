@@ -82,19 +82,21 @@ pub fn Journey.visit(garden: GardenNumber) -> Journey {
 
 pub fn Journey.has_flower(self) -> Bool { @progress.flowers.has(@progress.garden) }
 
-// Lets one tick pass, and returns what happened in it.
+// Lets one tick pass, and returns what happened in it. Each group of its claims is all that it says
+// of one rule.
 pub fn Journey.step(edit self, wish: Wish) -> List<Event> {
   spec before = old @world
   spec next = before.after((old self).heeded(wish))
   spec tumbles = next.mishap() is not none and not next.stones.has(:basilisk)
-  spec leaves = next.is_through_gate() and not tumbles
+  spec leaves = not old @is_over and next.is_through_gate() and not tumbles
   spec stays = not old @is_over and not leaves
 
   claim if old @is_over { identical(self, old self) and result.is_empty() }
   claim @is_visit == old @is_visit
 
-  // It's one tick of the garden, so all that's claimed of `World.step` holds here too. All that's
-  // added is that a mishap sends him back, unless he's stone, and that the gate lets him out.
+  // Motion: it's one tick of the garden, so all that's claimed of `World.step` holds here too,
+  // except that a mishap sends him back and dazes him for a while. As a statue he stays put, even
+  // over water or in the gateway.
   claim if stays {
     identical(@world.garden, next.garden)
       and identical(@world.ages, next.ages)
@@ -105,7 +107,17 @@ pub fn Journey.step(edit self, wish: Wish) -> List<Event> {
       and not @is_over
   }
 
-  claim if not old @is_over and leaves {
+  claim if stays {
+    @daze == (if tumbles { 110 } else { max(old @daze - 1, 0) })
+  }
+
+  claim if before.stones.has(:basilisk) and next.stones.has(:basilisk) {
+    identical(@world.him, before.him) and @progress.garden == old @progress.garden
+  }
+
+  // The gate: it leads to the next garden, unless it's a visit's or the walk's last. This comes
+  // before the claims about the gaze, which are then proved much sooner.
+  claim if leaves {
     if @is_visit or old @progress.garden == gardens.all.size - 1 {
       @is_over and identical(@world, next) and @progress.garden == old @progress.garden
     } else {
@@ -113,53 +125,32 @@ pub fn Journey.step(edit self, wish: Wish) -> List<Event> {
     }
   }
 
-  // Nothing that's stone moves: not a thing, and not him, even if he's over water or in the
-  // gateway.
-  claim every id in 0..before.ages.size {
-    if stays and before.stones.has(:thing(id)) { @world.ages[id] == before.ages[id] }
-  }
-
-  claim if before.stones.has(:basilisk) and next.stones.has(:basilisk) {
-    identical(@world.him, before.him) and @progress.garden == old @progress.garden
-  }
-
-  // He's dazed only by a tumble or a new garden, and it wears off.
-  claim if stays {
-    @daze == (if tumbles { 110 } else { max(old @daze - 1, 0) })
-  }
-
-  // Every stone is counted, and each needs a press that isn't spent.
+  // The gaze: every stone is counted, and each needs a press that isn't spent. Unless he's stone or
+  // dazed, such a press leaves whatever he sees as stone. The page is told of a stone just when one
+  // is made, unless he leaves the garden on that tick.
   spec makes_stone = not old @is_over and any subject: Subject { next.stones.is_fresh(subject) }
-  claim @stones_made == old @stones_made + (if makes_stone { 1 } else { 0 })
-
-  claim if @stones_made != old @stones_made {
-    @stones_made == old @stones_made + 1 and wish.lowers_shades and not wish.is_spent
-  }
-
-  // Unless he's stone or dazed, a press that isn't spent leaves whatever he sees as stone.
+  spec is_pressed = wish.lowers_shades and not wish.is_spent
   spec is_alert = not old @is_over and old @daze <= 1 and not before.stones.has(:basilisk)
-  claim if is_alert and wish.lowers_shades and not wish.is_spent and @daze == 0 {
+  claim @stones_made == old @stones_made + (if makes_stone { 1 } else { 0 })
+  claim if makes_stone { is_pressed }
+  claim if is_alert and is_pressed and @daze == 0 {
     if @world.gaze().target is some(subject) { @world.stones.has(subject) }
   }
 
-  // The page is told of a stone just when one is made, unless he leaves the garden on that tick.
   claim every subject: Subject {
     result.has(:petrified(subject)) == (stays and next.stones.is_fresh(subject))
   }
 
-  claim if result.has(:petrified(:basilisk)) { @stones_made != old @stones_made }
-
-  // An attempt is timed by the clock that makes him late, from when he can first move, and has
-  // every stone counted against it. A tumble makes no difference to either.
+  // Crossings: an attempt is timed by the clock that makes him late, from when he can first move,
+  // and has every stone counted against it. A tumble makes no difference to either. The page is
+  // told of a crossing just when he goes through the gate. It's of that garden, and has that
+  // attempt's time and stones.
   spec is_timed = old @attempt.ticks > 0 or old @daze <= 1
   spec ticks = old @attempt.ticks + (if is_timed { 1 } else { 0 })
   spec stones = old @attempt.stones + (if makes_stone { 1 } else { 0 })
   claim if not old @is_over { @progress.ticks == old @progress.ticks + 1 }
   claim if stays { @attempt.ticks == ticks and @attempt.stones == stones }
-
-  // The page is told of a crossing just when he goes through the gate. It's of that garden, and has
-  // that attempt's time and stones.
-  claim result.any(event => event is :crossed(_)) == (not old @is_over and leaves)
+  claim result.any(event => event is :crossed(_)) == leaves
   claim every event in result {
     if event is :crossed(crossing) {
       crossing.garden == old @progress.garden

@@ -133,56 +133,46 @@ pub fn World.name_of(self, subject: Subject) -> Text {
   }
 }
 
-// Lets one tick pass.
+// Lets one tick pass. Each group of its claims is all that it says of one rule.
 pub fn World.step(edit self, wish: Wish) {
+  spec before = old @stones
+  spec was_statue = before.has(:basilisk)
+  spec may_petrify = wish.lowers_shades and not wish.is_spent and not was_statue
+
   claim identical(@garden, old @garden) and @ages.size == old @ages.size
 
-  // A stone thing keeps its place in its motion, and any other goes on by exactly one tick.
+  // Motion: a stone thing keeps its place in its motion, and any other goes on by exactly one tick.
+  // While he's stone, he keeps his place and his speed, whatever the player presses. Otherwise he
+  // carries on from just how he was, with the stones to stand on and no other things. He then looks
+  // where he's told to, and his shades are as he's told.
   claim every id in 0..@ages.size {
-    @ages[id] == (old @ages)[id] + (if (old @stones).has(:thing(id)) { 0 } else { 1 })
+    @ages[id] == (old @ages)[id] + (if before.has(:thing(id)) { 0 } else { 1 })
   }
 
-  // While he's stone, he keeps his place and his speed, whatever the player presses.
-  claim if (old @stones).has(:basilisk) { identical(@him, old @him) }
-
-  // Otherwise he carries on from just how he was, with the stones to stand on and no other things.
-  claim if not (old @stones).has(:basilisk) {
-    identical(@him, (old @him).after(wish, @garden.terrain(@ages, old @stones)))
+  claim if was_statue { identical(@him, old @him) }
+  claim if not was_statue {
+    identical(@him, (old @him).after(wish, @garden.terrain(@ages, before)))
   }
 
-  // He then looks where he's told to, and his shades are as he's told.
-  claim if not (old @stones).has(:basilisk) {
+  claim if not was_statue {
     identical(@him.look, (wish.aim - @him.eye()).unit())
       and @him.are_shades_down == wish.lowers_shades
   }
 
-  // Nothing turns to stone but what the gaze ends on, and then only for a press that isn't spent.
+  // The gaze: a tick makes one stone at most, which is the newest and has all of its time ahead of
+  // it. That goes too for one that wakes as he looks at it. It's of what the gaze ends on, and
+  // takes a press that isn't spent. Such a press always leaves what he sees as stone.
+  claim every stone in @stones.queue { before.queue.has(stone) or @stones.is_fresh(stone.subject) }
   claim every subject: Subject {
-    if @stones.has(subject) and not (old @stones).has(subject) {
-      wish.lowers_shades and not wish.is_spent and @gaze().target == subject
-    }
+    if @stones.is_fresh(subject) { may_petrify and @gaze().target == subject }
   }
 
-  claim if wish.lowers_shades and not wish.is_spent and not (old @stones).has(:basilisk) {
-    if @gaze().target is some(subject) { @stones.has(subject) }
-  }
+  claim if may_petrify and @gaze().target is some(subject) { @stones.has(subject) }
 
-  // A tick makes one stone at most, which is the newest and has all of its time ahead of it. That
-  // goes too for one that wakes as he looks at it.
-  claim every stone in @stones.queue {
-    (old @stones).queue.has(stone) or @stones.is_fresh(stone.subject)
-  }
-
-  claim every subject: Subject {
-    if @stones.is_fresh(subject) {
-      wish.lowers_shades
-        and not wish.is_spent
-        and not (old @stones).has(:basilisk)
-        and @gaze().target == subject
-    }
-  }
-
-  // Unless it's a gnome, it has six seconds, or until the tick after the one before it is due.
+  // Waking: unless it's a gnome, whose time is claimed of the type, a new stone has six seconds, or
+  // until the tick after the one before it is due. A stone wakes early only if it's the oldest of
+  // three, and a fourth thing has become stone.
+  claim @stones.now == before.now + 1
   claim every place, stone in @stones.queue {
     if stone.made_at == @stones.now and not is_gnome(@garden, stone.subject) {
       turn = if place == 0 { @stones.now } else { @stones.queue[place - 1].wakes_at + 1 }
@@ -190,42 +180,24 @@ pub fn World.step(edit self, wish: Wish) {
     }
   }
 
-  // A spent press doesn't even renew a stone that wakes as he looks at it.
-  claim if wish.is_spent {
-    every stone in @stones.queue { (old @stones).queue.has(stone) }
+  claim every place, stone in before.queue {
+    makes_room = place == 0 and before.queue.size == 3 and @stones.queue.size == 3
+    @stones.queue.has(stone)
+      or stone.wakes_at == @stones.now
+      or (makes_room and not before.has(@stones.queue[2].subject))
   }
 
-  // The glance that makes a stone is seen, and one that catches him stays just as it was.
-  claim every subject: Subject {
-    if @stones.has(subject) and not (old @stones).has(subject) {
-      identical(@blaze(), some(@gaze()))
-    }
-  }
-
-  claim if (old @stones).has(:basilisk) and @stones.has(:basilisk) {
-    identical(@blaze(), old @blaze())
-  }
-
-  // The glance that's kept is replaced only by one that makes a stone.
+  // The blaze: a press that may make a stone always blazes along his gaze, whatever that falls on.
+  // The glance that's kept is replaced only by one that makes a stone, and one that catches him
+  // stays just as it was.
+  claim if may_petrify { identical(@blaze(), some(@gaze())) }
   claim if any subject: Subject { @stones.is_fresh(subject) } {
     identical(@last_strike, some(@gaze()))
   } else {
     identical(@last_strike, old @last_strike)
   }
 
-  // A press that may make a stone always blazes along his gaze, whatever that falls on.
-  claim if wish.lowers_shades and not wish.is_spent and not (old @stones).has(:basilisk) {
-    identical(@blaze(), some(@gaze()))
-  }
-
-  // A stone wakes early only if it's the oldest of three, and a fourth thing has become stone.
-  claim @stones.now == (old @stones).now + 1
-  claim every place, stone in (old @stones).queue {
-    makes_room = place == 0 and (old @stones).queue.size == 3 and @stones.queue.size == 3
-    @stones.queue.has(stone)
-      or stone.wakes_at == @stones.now
-      or (makes_room and not (old @stones).has(@stones.queue[2].subject))
-  }
+  claim if was_statue and @stones.has(:basilisk) { identical(@blaze(), old @blaze()) }
 
   is_awake = not @stones.has(:basilisk)
   @ages = aged(@ages, @stones)
