@@ -1,5 +1,6 @@
 @import "stet/look";
 
+/* The build works the look's colors out from this, so it can't say var(--pink). */
 @palette { color: #d12d70; gray: warm }
 
 :root {
@@ -11,6 +12,13 @@
   --paper: #fff8e7;
   --yew: #142622;
   --gold: #ffd257;
+  --gilt: #d9b86c;
+  --faint-gilt: #d9b86c88;
+  --pink: #d12d70;
+  --deep-pink: #b81d5d;
+  --petal-pink: #f0548f;
+  --stone: #66676e;
+  --pale-stone: #dcdad5;
 }
 
 body { margin: 0; background: var(--yew) }
@@ -75,7 +83,7 @@ canvas {
 }
 
 .stones .taken { border: 1px solid #d5d3cf }
-.stones div { position: absolute; height: 100%; background: #66676e }
+.stones div { position: absolute; height: 100%; background: var(--stone) }
 .stones span { position: relative }
 
 .tally { display: flex; align-items: center; justify-content: end; gap: 6px }
@@ -97,7 +105,7 @@ canvas {
   width: 450px;
   padding: 30px 34px;
   border-radius: 16px;
-  outline: 1px solid #d9b86c;
+  outline: 1px solid var(--gilt);
   outline-offset: -9px;
   background: var(--paper);
   box-shadow: 0 12px 40px #14262255;
@@ -106,7 +114,7 @@ canvas {
 }
 
 .title-card h1 { margin: 0; font-size: 1.9rem; line-height: 1.1 }
-.title-card em { display: block; color: #d12d70; font-size: 1.5em }
+.title-card em { display: block; color: var(--pink); font-size: 1.5em }
 .title-card p { margin: 0 }
 .title-card .best { font-style: italic; text-align: center }
 .title-card button { flex: 1; min-height: 44px; font-size: 1.1rem }
@@ -131,7 +139,7 @@ main:has(dialog) > .save-notice { visibility: hidden }
 
 /* It sits in a dialog's padding, so that it pushes no button out of view. */
 main dialog > p.save-notice { margin: -18px 0 4px }
-dialog .save-notice, .title-card .save-notice { color: #b81d5d; text-align: center }
+dialog .save-notice, .title-card .save-notice { color: var(--deep-pink); text-align: center }
 .arrival .save-notice { padding-top: 4px; color: var(--gold) }
 .map .save-notice { flex-basis: 100%; text-align: center }
 
@@ -141,16 +149,16 @@ dd.par { color: #5d5563; font-style: italic }
 .rosette svg { display: block; width: 30px; height: 40px }
 .rosette-time { color: #4f8fe8 }
 .rosette-stones { color: #9a72f0 }
-.rosette-flower { color: #f0548f }
+.rosette-flower { color: var(--petal-pink) }
 
 /* The card at the end of a visit */
 
 .visit-card { width: 440px; text-align: center }
-.visit-card h2 { outline: none; color: #d12d70; font-size: 1.6rem; font-style: italic }
+.visit-card h2 { outline: none; color: var(--pink); font-size: 1.6rem; font-style: italic }
 .visit-card h2 small { display: block; color: var(--ink); font-size: 1rem; font-weight: normal }
 .visit-card dl { display: grid; grid-template-columns: repeat(3, 1fr); gap: 0; margin: 0 }
 .visit-card dl div { display: flex; flex-direction: column; align-items: center; gap: 2px }
-.visit-card dl div + div { border-left: 1px solid #d9b86c }
+.visit-card dl div + div { border-left: 1px solid var(--gilt) }
 .visit-card dd { margin: 0 }
 .visit-card dd:has(.rosette) { margin-top: auto }
 .visit-card .result { font-size: min(1.25rem, 4.8vw); font-weight: bold; white-space: nowrap }
@@ -194,9 +202,9 @@ main:has(.map) { width: 100% }
 .map header, .map ol { position: relative; width: min(100%, var(--plot-width) * 4.6); margin: 0 auto }
 .map header { display: flex; flex-wrap: wrap; align-items: center; gap: 6px 18px; padding: 10px 20px }
 .map h1 { margin: 0 auto 0 0; font-size: 1.7rem; line-height: 1.1 }
-.map h1 em { color: #b81d5d }
+.map h1 em { color: var(--deep-pink) }
 .map .total { display: flex; align-items: center; gap: 6px; margin: 0; font-size: 1.1rem; font-weight: bold }
-.map .total svg { width: 27px; height: 36px; color: #f0548f }
+.map .total svg { width: 27px; height: 36px; color: var(--petal-pink) }
 .map nav { display: flex; gap: 8px }
 .map nav button { min-height: 44px; border: 2px solid var(--paper); background: var(--yew); color: var(--paper) }
 
@@ -236,7 +244,7 @@ main:has(.map) { width: 100% }
   width: 32px;
   height: 32px;
   border: 2px solid var(--paper);
-  background: #d12d70;
+  background: var(--pink);
   color: white;
   font-weight: bold;
   line-height: 1;
@@ -247,7 +255,7 @@ main:has(.map) { width: 100% }
 
 .plot dl { display: grid; grid-template-columns: 1fr 1.2fr 1fr; gap: 0; margin: 0; text-align: center }
 .plot dl div { position: relative; display: block }
-.plot dl div + div { border-left: 1px solid #d9b86c88 }
+.plot dl div + div { border-left: 1px solid var(--faint-gilt) }
 .plot dd { margin: 0; font-size: 0.85rem; line-height: 1.25; white-space: nowrap }
 .plot .record { font-weight: bold }
 .plot .par { font-size: 0.76rem }
@@ -255,9 +263,9 @@ main:has(.map) { width: 100% }
 .plot .rosette svg { width: 24px; height: 32px }
 
 /* A garden that's shut looks as though he has glanced at it. */
-.plot.shut { background: #dcdad5 }
+.plot.shut { background: var(--pale-stone) }
 .shut canvas { filter: grayscale(0.85) contrast(0.6) brightness(1.15) }
-.plot.shut .numeral { border-color: #dcdad5; background: #66676e }
+.plot.shut .numeral { border-color: var(--pale-stone); background: var(--stone) }
 
 .party { display: grid; place-items: end center; aspect-ratio: 4 / 3 }
 .party span { color: var(--paper); font-size: 1.3rem; font-style: italic; font-weight: bold }
