@@ -1,3 +1,7 @@
+/*
+ * Each part of the page has one section, which ends with what changes on other screens. Most parts
+ * are more compact in a window that's up to 900 pixels wide or 620 high.
+ */
 @import "stet/look";
 
 /* The build works the look's colors out from this, so it can't say var(--pink). */
@@ -22,6 +26,8 @@
 }
 
 body { margin: 0; background: var(--yew) }
+
+/* The frame, the garden and its hint */
 
 /* The garden is as large as it can be while the bar above it and the hint below it still fit. */
 main {
@@ -50,6 +56,12 @@ canvas {
 .hint { position: relative; margin: 0; font-size: 1.15rem; font-style: italic; text-align: center }
 .hint:has(.news) span { opacity: 0 }
 .news { position: absolute; inset: 0; color: var(--gold) }
+
+@media (max-width: 900px), (max-height: 620px) {
+  main { --around-garden: 100px; gap: 6px }
+  main:has(.title-screen, .arrival) { width: min(100% - 16px, max(660px, 140dvh)); padding-block: 8px }
+  .hint { font-size: 0.85rem; line-height: 1.2 }
+}
 
 /* The status bar. Where a short window makes the garden narrow, the bar reaches past its sides. */
 
@@ -92,7 +104,61 @@ canvas {
 .tally button { border-color: #fff3; background: none; color: inherit }
 .tally button:hover { background: #fff2 }
 
-/* The title card and the pause menu */
+@media (max-width: 900px), (max-height: 620px) {
+  .status-bar { --bar-width: 724px }
+  .status-bar h1 { font-size: 1rem }
+  .stones li { width: 56px; font-size: 0.75rem }
+  .tally span { margin-right: 0; font-size: 0.8rem }
+  .tally span svg { display: none }
+}
+
+/* The slots give up the middle, so that the title has room for one line. */
+@media (max-width: 740px) {
+  .status-bar { grid-template-columns: auto auto 1fr; column-gap: 8px }
+}
+
+/* On an upright phone, the title has a row to itself. */
+@media (max-width: 640px) and (orientation: portrait) {
+  .status-bar { grid-template-columns: auto 1fr; column-gap: 4px }
+  .status-bar h1 { grid-column: 1 / -1 }
+  .stones { gap: 3px }
+  .stones li { width: 50px }
+}
+
+/* On the narrowest, so do the slots and the tally. */
+@media (max-width: 385px) and (orientation: portrait) {
+  .status-bar { grid-template-columns: minmax(0, 1fr) }
+  .tally { justify-content: start }
+  .tally [role="timer"] { margin-right: auto }
+}
+
+/* The arrow buttons, which only a touch screen has */
+
+.touch-pad { display: none }
+
+@media (pointer: coarse) {
+  .touch-pad {
+    position: fixed;
+    inset: auto 10px 14px;
+    display: flex;
+    gap: 8px;
+    pointer-events: none;
+  }
+
+  .touch-pad button {
+    width: 64px;
+    height: 64px;
+    border-radius: 50%;
+    background: #fff8e7cc;
+    pointer-events: auto;
+    touch-action: none;
+    user-select: none;
+  }
+
+  .touch-pad button:last-child { margin-left: auto }
+}
+
+/* The title card */
 
 .title-screen { position: relative }
 
@@ -119,29 +185,44 @@ canvas {
 .title-card .best { font-style: italic; text-align: center }
 .title-card button { flex: 1; min-height: 44px; font-size: 1.1rem }
 
+@media (max-width: 900px), (max-height: 620px) {
+  .title-card { right: 2%; gap: 8px; width: 400px; padding: 20px 22px; font-size: 0.9rem }
+  .title-card h1 { font-size: 1.4rem }
+}
+
+/* On an upright phone, it's below the garden. */
+@media (max-width: 640px) and (orientation: portrait) {
+  .title-card { position: static; gap: 14px; width: auto; margin-top: 10px; translate: none }
+}
+
+/* The instructions, on the title card and in the pause menu */
+
 .instructions { display: grid; grid-template-columns: 1fr 1fr; gap: 12px; margin: 0 }
 .instructions div { display: block }
 .instructions dt { color: var(--ink); font-weight: bold }
 .instructions dd { margin: 0 }
 .instructions kbd + kbd { margin-left: 3px }
+.for-touch { display: none }
+
+@media (pointer: coarse) {
+  .for-keys, dl.shortcuts { display: none }
+  .for-touch { display: grid }
+}
+
+/* Dialogs, and the pause menu */
 
 dialog { width: 400px; background: var(--paper); color: var(--ink) }
 dialog .stack > button { width: 100% }
 
-/* The notice that the game couldn't be saved. It's always in the flow, so it covers nothing. */
+@media (max-width: 900px), (max-height: 620px) {
+  dialog .stack { gap: 8px }
+}
 
-main p.save-notice { margin: 0; font-size: 0.85rem; font-style: normal; font-weight: bold; line-height: 14px }
-
-/* In play, it takes its room from the gaps, and not from the garden. A dialog has its own. */
-main:has(> .save-notice) { gap: 3px }
-main > .save-notice { color: var(--gold); text-align: center }
-main:has(dialog) > .save-notice { visibility: hidden }
-
-/* It sits in a dialog's padding, so that it pushes no button out of view. */
-main dialog > p.save-notice { margin: -18px 0 4px }
-dialog .save-notice, .title-card .save-notice { color: var(--deep-pink); text-align: center }
-.arrival .save-notice { padding-top: 4px; color: var(--gold) }
-.map .save-notice { flex-basis: 100%; text-align: center }
+/* In a short window, the list of keys would push the pause menu's buttons out of view. */
+@media (max-height: 520px) and (min-width: 700px) and (not (pointer: coarse)) {
+  .pause-menu { width: 660px }
+  .pause-menu > .stack { display: grid; grid-template-columns: 1fr auto; align-items: center; gap: 24px }
+}
 
 /* Pars and rosettes */
 
@@ -165,12 +246,16 @@ dd.par { color: #5d5563; font-style: italic }
 .visit-card fieldset { display: flex; flex-flow: row wrap; gap: 8px; margin: 0; padding: 0; border: 0 }
 .visit-card fieldset button { flex: 1; min-height: 44px; white-space: nowrap }
 
+@media (max-width: 900px), (max-height: 620px) {
+  .visit-card dd.par, .visit-card .badge { font-size: 0.76rem }
+}
+
 /* The arrival */
 
 .arrival { display: flex; flex-wrap: wrap; align-items: center; gap: 10px }
 .arrival div { flex: 1 1 420px }
 .arrival h1 { margin: 0; outline: none; font-size: 1.25rem }
-.arrival p { margin: 0; font-size: 0.95rem; font-style: italic; line-height: 1.25 }
+.arrival h1 + p { margin: 0; font-size: 0.95rem; font-style: italic; line-height: 1.25 }
 
 .toasts { --toasts-inset: 1rem 1rem auto auto }
 .toast { background: var(--paper); color: var(--ink) }
@@ -270,55 +355,6 @@ main:has(.map) { width: 100% }
 .party { display: grid; place-items: end center; aspect-ratio: 4 / 3 }
 .party span { color: var(--paper); font-size: 1.3rem; font-style: italic; font-weight: bold }
 
-/* Touch screens and small windows */
-
-.for-touch, .touch-pad { display: none }
-
-@media (pointer: coarse) {
-  .for-keys, dl.shortcuts { display: none }
-  .for-touch { display: grid }
-
-  .touch-pad {
-    position: fixed;
-    inset: auto 10px 14px;
-    display: flex;
-    gap: 8px;
-    pointer-events: none;
-  }
-
-  .touch-pad button {
-    width: 64px;
-    height: 64px;
-    border-radius: 50%;
-    background: #fff8e7cc;
-    pointer-events: auto;
-    touch-action: none;
-    user-select: none;
-  }
-
-  .touch-pad button:last-child { margin-left: auto }
-}
-
-@media (max-width: 900px), (max-height: 620px) {
-  main { --around-garden: 100px; --bar-width: 724px; gap: 6px }
-  main:has(.title-screen, .arrival) { width: min(100% - 16px, max(660px, 140dvh)); padding-block: 8px }
-  .status-bar h1 { font-size: 1rem }
-  .stones li { width: 56px; font-size: 0.75rem }
-  .tally span { margin-right: 0; font-size: 0.8rem }
-  .tally span svg { display: none }
-  .hint { font-size: 0.85rem; line-height: 1.2 }
-  .title-card { right: 2%; gap: 8px; width: 400px; padding: 20px 22px; font-size: 0.9rem }
-  .title-card h1 { font-size: 1.4rem }
-  dialog .stack { gap: 8px }
-  .visit-card dd.par, .visit-card .badge { font-size: 0.76rem }
-}
-
-/* In a short window, the list of keys would push the pause menu's buttons out of view. */
-@media (max-height: 520px) and (min-width: 700px) and (not (pointer: coarse)) {
-  .pause-menu { width: 660px }
-  .pause-menu > .stack { display: grid; grid-template-columns: 1fr auto; align-items: center; gap: 24px }
-}
-
 /* Where the map scrolls a long way, the way back stays under a thumb. */
 @media (max-width: 819px), (max-height: 620px) {
   .map nav { position: fixed; z-index: 2; inset: auto 8px 10px; justify-content: center; pointer-events: none }
@@ -327,6 +363,7 @@ main:has(.map) { width: 100% }
   .map button { scroll-margin: 170px }
 }
 
+/* In a narrow window, the gardens zigzag down one column. */
 @media (max-width: 819px) {
   .map { --plot-width: min(100vw - 84px, 320px) }
   .map header { justify-content: center }
@@ -336,21 +373,25 @@ main:has(.map) { width: 100% }
   .map li:nth-child(even) { justify-self: end }
 }
 
-/* The slots give up the middle, so that the title has room for one line. */
-@media (max-width: 740px) {
-  .status-bar { grid-template-columns: auto auto 1fr; column-gap: 8px }
+/* The notice that the game couldn't be saved. It's always in the flow, so it covers nothing. */
+
+.save-notice {
+  margin: 0;
+  color: var(--deep-pink);
+  font-size: 0.85rem;
+  font-weight: bold;
+  line-height: 14px;
+  text-align: center;
 }
 
-@media (max-width: 640px) and (orientation: portrait) {
-  .status-bar { grid-template-columns: auto 1fr; column-gap: 4px }
-  .status-bar h1 { grid-column: 1 / -1 }
-  .stones { gap: 3px }
-  .stones li { width: 50px }
-  .title-card { position: static; gap: 14px; width: auto; margin-top: 10px; translate: none }
-}
+/* In play, it takes its room from the gaps, and not from the garden. */
+main:has(> .save-notice) { gap: 3px }
+main > .save-notice { color: var(--gold) }
 
-@media (max-width: 385px) and (orientation: portrait) {
-  .status-bar { grid-template-columns: minmax(0, 1fr) }
-  .tally { justify-content: start }
-  .tally [role="timer"] { margin-right: auto }
-}
+/* A dialog shows its own instead, which sits in its padding so as to push no button out of view. */
+main:has(dialog) > .save-notice { visibility: hidden }
+dialog > .save-notice { margin: -18px 0 4px }
+
+/* At the party it's a line of the caption, and on the map it's a row of the heading. */
+.arrival .save-notice { padding-top: 4px; color: var(--gold); text-align: start }
+.map .save-notice { flex-basis: 100%; color: inherit }
