@@ -4,6 +4,7 @@ import icons { Icon }
 import widgets/toasts
 import ./art/picture
 import ./art/scene
+import ./canvases { keep_painted }
 import ./game
 import ./leftovers { Settling }
 import ./rules/gardens
@@ -15,10 +16,7 @@ import ./saves
 const picture_pixels = 2560
 
 fn show(canvas: HTMLCanvasElement, progress: Progress) {
-  picture.draw(scene.fit(canvas, picture_pixels), progress)
-
-  // The browser wipes it when its graphics driver restarts.
-  canvas.on_contextrestored(_ => picture.draw(scene.fit(canvas, picture_pixels), progress))
+  keep_painted(canvas, () => picture.draw(scene.fit(canvas, picture_pixels), progress))
 }
 
 action save_picture() {

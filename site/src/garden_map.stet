@@ -5,6 +5,7 @@ import widgets/list_keys
 import ./art/brush { Brush }
 import ./art/estate
 import ./art/scene
+import ./canvases { keep_painted }
 import ./game { Phase }
 import ./leftovers
 import ./rosette { Ribbons, Rosette }
@@ -20,8 +21,7 @@ import ./saves
 const miniature_pixels = 640
 
 fn show_miniature(canvas: HTMLCanvasElement, garden: GardenNumber) {
-  scene.draw_miniature(canvas, miniature_pixels, garden)
-  canvas.on_contextrestored(_ => scene.draw_miniature(canvas, miniature_pixels, garden))
+  keep_painted(canvas, () => scene.draw_miniature(canvas, miniature_pixels, garden))
 }
 
 fn paint_estate(canvas: HTMLCanvasElement) {
@@ -42,10 +42,10 @@ fn paint_estate(canvas: HTMLCanvasElement) {
 
 // The path has to follow the gardens whenever they're laid out afresh.
 fn show_estate(canvas: HTMLCanvasElement) {
-  canvas.on_contextrestored(_ => paint_estate(canvas))
+  keep_painted(canvas, () => paint_estate(canvas))
   loop {
-    paint_estate(canvas)
     await Window.wait_for(["resize"])
+    paint_estate(canvas)
   }
 }
 
