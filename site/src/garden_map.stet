@@ -6,14 +6,13 @@ import ./art/brush { Brush }
 import ./art/estate
 import ./art/scene
 import ./canvases { keep_painted }
+import ./feats { Ribbons, Rosette, mark_text, par_text }
 import ./game { Phase }
 import ./leftovers
-import ./rosette { Ribbons, Rosette }
 import ./rules/gardens
 import ./rules/geometry { rect }
 import ./rules/progress { GardenNumber }
 import ./rules/records { Feat, all_rosettes }
-import ./rules/score { stones_text, time_text }
 import ./save_notice { SaveNotice }
 import ./saves
 
@@ -133,17 +132,12 @@ view Plot(garden: GardenNumber, on.focus) {
 }
 
 view Record(garden: GardenNumber, feat: Feat) {
-  (best, par) = (saves.records.best(garden), gardens.all[garden].par)
-  (label, record, aim) = match feat {
-    :time => ("Best time", best.tenths.map(time_text), "par {time_text(par.tenths)}")
-    :stones => ("Fewest stones", best.stones.map(stones_text), "par {stones_text(par.stones)}")
-    :flower => ("Flower", if best.has_flower { some("Picked") } else { none }, "the flower")
-  }
+  (mark, par) = (saves.records.best(garden).mark(feat), gardens.all[garden].par)
 
   <div>
-    <dt class="sr-only">{label}</dt>
-    <dd class="record">{record else "–"}</dd>
-    <dd class="par">{aim}</dd>
-    if best.has_rosette(feat, par) { <dd><Rosette feat={feat}/></dd> }
+    <dt class="sr-only">{feat.record_title}</dt>
+    <dd class="record">{mark.map(mark_text) else "–"}</dd>
+    <dd class="par">{par_text(feat, par) else "the flower"}</dd>
+    <Rosette feat={feat} mark={mark} par={par}/>
   </div>
 }

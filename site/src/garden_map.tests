@@ -17,6 +17,7 @@ test "with nothing saved, only the Lily Pond is open, and there are no records" 
   expect tab.texts(css(".record")) == List.filled(24, "–")
   expect tab.is_visible("0 of 24 rosettes") and tab.count(css(".rosette")) == 0
   expect tab.texts(css(".plot:nth-child(8) .par")) == ["par 8.0 s", "par 4 stones", "the flower"]
+  expect tab.texts(css(".plot:nth-child(8) dt")) == ["Best time", "Fewest stones", "Flower"]
   tab.click("Back to the title")
   expect tab.is_visible("Set off")
 }

@@ -1,14 +1,13 @@
 // The card that a visit's gate brings up.
 import icons { Icon }
 import widgets/dialog
+import ./feats { Rosette, mark_text, par_text }
 import ./game
 import ./leftovers { Settling }
-import ./rosette { Rosette }
 import ./rules/gardens
 import ./rules/journey { Crossing }
 import ./rules/progress { GardenNumber }
-import ./rules/records { Best, Feat }
-import ./rules/score { stones_text, time_text }
+import ./rules/records { Feat }
 import ./save_notice { SaveNotice }
 
 pub view VisitCard(crossing: Crossing, beaten: List<Feat>) {
@@ -45,19 +44,13 @@ pub view VisitCard(crossing: Crossing, beaten: List<Feat>) {
 }
 
 view Result(crossing: Crossing, feat: Feat, is_record: Bool) {
-  (score, par) = (crossing.score, gardens.all[crossing.garden].par)
-  alone = Best { tenths: score.tenths, stones: score.stones, has_flower: crossing.has_flower }
-  (label, outcome, aim) = match feat {
-    :time => ("Time", time_text(score.tenths), "par {time_text(par.tenths)}")
-    :stones => ("Stones", stones_text(score.stones), "par {stones_text(par.stones)}")
-    :flower => ("Flower", if crossing.has_flower { "Picked" } else { "Missed" }, "for the hostess")
-  }
+  (mark, par) = (feat.mark_in(crossing), gardens.all[crossing.garden].par)
 
   <div>
-    <dt>{label}</dt>
-    <dd class="result">{outcome}</dd>
-    <dd class="par">{aim}</dd>
+    <dt>{feat.title}</dt>
+    <dd class="result">{mark.map(mark_text) else "Missed"}</dd>
+    <dd class="par">{par_text(feat, par) else "for the hostess"}</dd>
     if is_record { <dd class="badge primary">"New record"</dd> }
-    if alone.has_rosette(feat, par) { <dd><Rosette feat={feat}/></dd> }
+    <Rosette feat={feat} mark={mark} par={par}/>
   </div>
 }

@@ -5,7 +5,8 @@ import ./player {
   records_of, small_window, start_walk, stones, tally, touch_screen, visit,
 }
 import ./rules/routes { across_lily_pond }
-import ./saved_games { save_records }
+import ./rules/score { stones_text }
+import ./saved_games { Best, save_records }
 
 with test_tabs
 
@@ -56,13 +57,12 @@ test "three visits set the Lily Pond's records one by one, and save no walk" {
 test "the card's rosettes are for this try, whatever the records are" {
   set_time_limit(120s)
   tab = open_game(small_window)
-  save_records(tab, open: 2, bests: [
-    (1, saved_games.Best { tenths: 40, stones: 2, has_flower: true }),
-  ])
+  save_records(tab, open: 2, bests: [(1, Best { tenths: 40, stones: 2, has_flower: true })])
   visit(tab, "The Lily Pond")
   cross(tab, across_lily_pond(55, 2, picks_flower: true))
   expect results(tab) == ["5.5 s", "2 stones", "Picked"] and records_named(tab) == []
   expect rosettes_for(tab) == ["Time", "Stones", "Flower"]
+  expect tab.texts(css(".visit-card .par")) == ["par 5.5 s", "par 2 stones", "for the hostess"]
   wait(2s)
 
   tab.click("Try again")

@@ -6,18 +6,47 @@ import ./progress { GardenNumber }
 import ./score { Score }
 
 // The three records that a garden keeps.
-pub type Feat = time | stones | flower
+pub table Feat | title: Str | record_title: Str | prize: Str {
+  time         | "Time"     | "Best time"       | "the time"
+  stones       | "Stones"   | "Fewest stones"   | "the stones"
+  flower       | "Flower"   | "Flower"          | "the flower"
+}
+
+// What he has done toward one of the feats, in a crossing or at his best.
+pub type Mark = time(tenths: Size) | stones(count: Size) | flower
+
+pub fn Mark.earns_rosette(self, par: Score) -> Bool {
+  match self {
+    :time(tenths) => tenths <= par.tenths
+    :stones(count) => count <= par.stones
+    :flower => true
+  }
+}
+
+// This is none for a flower that he missed.
+pub fn Feat.mark_in(self, crossing: Crossing) -> Mark? {
+  match self {
+    :time => :time(crossing.score.tenths)
+    :stones => :stones(crossing.score.stones)
+    :flower => if crossing.has_flower { :flower } else { none }
+  }
+}
 
 // Each may have come from a different crossing.
 pub data Best { tenths: Size? = none, stones: Size? = none, has_flower: Bool = false }
 pub Best is Json
 
-pub fn Best.has_rosette(self, feat: Feat, par: Score) -> Bool {
+// This is none until the record has been set.
+pub fn Best.mark(self, feat: Feat) -> Mark? {
   match feat {
-    :time => @tenths is some(tenths) and tenths <= par.tenths
-    :stones => @stones is some(stones) and stones <= par.stones
-    :flower => @has_flower
+    :time => :time(try @tenths)
+    :stones => :stones(try @stones)
+    :flower => if @has_flower { :flower } else { none }
   }
+}
+
+pub fn Best.has_rosette(self, feat: Feat, par: Score) -> Bool {
+  @mark(feat) is some(mark) and mark.earns_rosette(par)
 }
 
 pub const all_rosettes = gardens.all.size * Feat.all.size
