@@ -27,6 +27,21 @@ test "he crosses the lily pond on two leaves, and picks the flower on his way" {
   expect tab.texts(css("h1")) == ["2 of 8 The Butterfly Terrace"] and stones(tab) == []
 }
 
+test "he crosses the lily pond as README.md says, by leaves that are level with his head" {
+  set_time_limit(120s)
+  tab = start_walk()
+  hold_for(tab, "d", 700ms)
+  wait(700ms)
+  glance_at(tab, 505, 535)
+  spring_right(tab, 600ms)
+  wait(300ms)
+  glance_at(tab, 735, 483)
+  expect stones(tab) == ["leaf", "leaf"]
+  spring_right(tab, 750ms)
+  spring_right(tab, 2s)
+  expect tab.texts(css("h1")) == ["2 of 8 The Butterfly Terrace"]
+}
+
 test "an urn turns him to stone just once, though the button is held throughout" {
   set_time_limit(120s)
   tab = start_walk(from: Walk { garden: 5 })
