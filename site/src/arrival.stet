@@ -6,7 +6,7 @@ import ./art/picture
 import ./art/scene
 import ./canvases { keep_painted }
 import ./game
-import ./leftovers { Settling }
+import ./leftovers
 import ./rules/gardens
 import ./rules/progress { Progress, minutes_and_seconds }
 import ./save_notice { SaveNotice }
@@ -40,14 +40,13 @@ pub view Arrival(progress: Progress) {
     progress.catalog().join(", ")
   }
 
-  <Settling has_settled={edit @has_settled}/>
   <canvas
     id="picture"
     role="img"
     aria-label="The basilisk at the party, with his sculptures on plinths behind him"
     on.mount={show(element, progress)}
   ></canvas>
-  <footer class="arrival">
+  <footer class="arrival" on.mount={@has_settled = await leftovers.settle()}>
     <div>
       // The focus isn't given to a button, which a last tap of Space would press.
       <h1 tabindex="-1" autofocus>

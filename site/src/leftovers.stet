@@ -2,21 +2,17 @@
 // leftover press from acting on it, and each screen has the one that suits how it's reached.
 //
 // - The party and a visit's card arrive unasked, while the player is still tapping. Even a new
-//   press may be a leftover there, so they wait, by `Settling`.
+//   press may be a leftover there, so they wait, by `settle`.
 // - The pause menu is asked for, so a new press has to work at once. It ignores all that was down
 //   before it opened, by `FreshKeys` and `ignore_earlier_touches`.
 // - The map is asked for too, and there an arrow that's held should go on along the path. It
 //   ignores only the repeats of the keys that would leave it, by `ignore_repeat`.
 import browser
 
-const settling_time = 2s
-
-// Draws nothing. It sets `has_settled` once its screen has been there for a while.
-pub view Settling(edit has_settled: Bool) {
-  task settle {
-    await sleep(settling_time)
-    @has_settled = true
-  }
+// Await this as a screen appears. It returns true once the player has had time to stop tapping.
+pub fn settle() -> Bool {
+  await sleep(2s)
+  true
 }
 
 // The keys that have been pressed since a screen appeared. Any other was already down.

@@ -3,7 +3,7 @@ import icons { Icon }
 import widgets/dialog
 import ./feats { Rosette, mark_text, par_text }
 import ./game
-import ./leftovers { Settling }
+import ./leftovers
 import ./rules/gardens
 import ./rules/journey { Crossing }
 import ./rules/progress { GardenNumber }
@@ -14,10 +14,10 @@ pub view VisitCard(crossing: Crossing, beaten: List<Feat>) {
   // Its buttons may appear under a thumb or the pointer, and Esc may have been meant as a pause.
   var has_settled = false
 
-  <Settling has_settled={edit @has_settled}/>
   <dialog.AlertDialog
     class="visit-card"
     aria-label="Through the gate"
+    on.mount={@has_settled = await leftovers.settle()}
     on.close={if @has_settled { game.open_map() }}
     on.keydown.escape={if event.repeat or not @has_settled { event.prevent_default() }}
   >
