@@ -70,14 +70,18 @@ test "on a sideways phone, the bar says where he is, and whether it's a visit" {
 
 test "the whole bar fits any sideways screen from 640 by 280 up, in every garden" {
   set_time_limit(180s)
-  (is_visit, has_touch) = (each(true, false), each(true, false))
+  device = Device { ..small_window, has_touch: each(true, false) }
   for number in 1..=gardens.all.size {
-    tab = start_walk(Device { ..small_window, has_touch }, from: long_walk_to(number))
-    if is_visit { visit(tab, gardens.all[number - 1].name) }
-    for (width, height) in [(640, 280), (901, 621)] { expect_bar_to_fit(tab, width, height) }
+    tab = start_walk(device, from: long_walk_to(number))
+    for is_visit in [false, true] {
+      if is_visit { visit(tab, gardens.all[number - 1].name) }
+      for (width, height) in [(640, 280), (901, 621)] { expect_bar_to_fit(tab, width, height) }
 
-    // The seventh has the longest name.
-    if number == 7 { expect_bar_to_fit_in_every_style(tab) }
+      // The seventh has the longest name.
+      if number == 7 { expect_bar_to_fit_in_every_style(tab) }
+      tab.resize(device.width, device.height)
+    }
+
     tab.close()
   }
 }
